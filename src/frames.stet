@@ -1,0 +1,37 @@
+// Frame numbers, and the ranges of them that shots cover.
+
+pub type Frame = Int where 0 <= it <= 0xffff_ffff
+
+// A shot's first revision is 1, and each later one is higher.
+pub type Revision = Int where it >= 1
+
+// Both ends are included, as on a cut list.
+pub data Range { first: Frame, last: Frame } where first <= last
+
+pub Range is Shown {
+  fn text(self) -> Text { "{@first}-{@last}" }
+}
+
+pub fn Range.has(self, frame: Int) -> Bool { @first <= frame <= @last }
+
+pub fn Range.covers(self, other: Range) -> Bool { @first <= other.first and other.last <= @last }
+
+pub fn Range.frames(self) -> List<Frame> {
+  claim every frame: Frame {
+    result.count(it => it == frame) == if @has(frame) { 1 } else { 0 }
+  }
+
+  var frames = List<Frame>()
+  for next in @first..@last + 1 {
+    invariant every frame: Frame {
+      frames.count(it => it == frame) == if @first <= frame < next { 1 } else { 0 }
+    }
+
+    frames.push(next)
+  }
+
+  frames
+}
+
+expect Range { first: 7, last: 9 }.frames() == [7, 8, 9]
+expect Range { first: 0xffff_ffff, last: 0xffff_ffff }.frames() == [0xffff_ffff]
