@@ -16,15 +16,26 @@ pub fn Range.has(self, frame: Int) -> Bool { @first <= frame <= @last }
 
 pub fn Range.covers(self, other: Range) -> Bool { @first <= other.first and other.last <= @last }
 
+pub spec fn times_in(frames: [Frame], frame: Frame) -> Int { frames.count(it => it == frame) }
+
+// Returns those of the frames that are in the range.
+pub fn Range.select(self, frames: [Frame]) -> List<Frame> {
+  claim every frame: Frame {
+    times_in(result, frame) == if @has(frame) { times_in(frames, frame) } else { 0 }
+  }
+
+  frames.filter(frame => @has(frame))
+}
+
 pub fn Range.frames(self) -> List<Frame> {
   claim every frame: Frame {
-    result.count(it => it == frame) == if @has(frame) { 1 } else { 0 }
+    times_in(result, frame) == if @has(frame) { 1 } else { 0 }
   }
 
   var frames = List<Frame>()
   for next in @first..@last + 1 {
     invariant every frame: Frame {
-      frames.count(it => it == frame) == if @first <= frame < next { 1 } else { 0 }
+      times_in(frames, frame) == if @first <= frame < next { 1 } else { 0 }
     }
 
     frames.push(next)

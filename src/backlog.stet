@@ -1,0 +1,124 @@
+// The frames of one shot that are waiting for a worker, and how they're made into batches.
+import ./frames { Frame, Range, times_in }
+
+const preview_frames = 5
+
+pub type BatchSize = Int where it >= 1
+
+// The kinds of batch, most urgent first.
+pub type Kind = preview | retry | regular
+
+pub type Backlog {
+  previews: Deque<Frame>,
+  // Each of these stays a batch of its own, or the halves of a failed one would be joined again.
+  retries: List<List<Frame>>,
+  regular: Deque<Frame>,
+}
+  claim every batch in @retries { batch.size > 0 }
+
+// How many times the frame is waiting.
+pub spec fn Backlog.times(self, frame: Frame) -> Int {
+  times_in(@previews.items(), frame)
+    + @retries.sum(batch => times_in(batch, frame))
+    + times_in(@regular.items(), frame)
+}
+
+pub fn Backlog.new() -> Backlog {
+  claim every frame: Frame { result.times(frame) == 0 }
+
+  Backlog { previews: Deque(), retries: [], regular: Deque() }
+}
+
+// A preview has the first frame, the last, and others evenly spaced between them.
+fn is_previewed(position: Size, frame_count: Size) -> Bool {
+  preview_frames.any_below(step => position == step * (frame_count - 1) / (preview_frames - 1))
+}
+
+pub fn Backlog.add(edit self, frames: [Frame]) {
+  claim every frame: Frame {
+    @times(frame) == (old self).times(frame) + times_in(frames, frame)
+  }
+
+  for position, next in frames {
+    invariant every frame: Frame {
+      @times(frame) == (old self).times(frame) + times_in(frames[..position], frame)
+    }
+
+    if is_previewed(position, frames.size) {
+      @previews.push_back(next)
+    } else {
+      @regular.push_back(next)
+    }
+  }
+}
+
+// Queues the frames again as one batch.
+pub fn Backlog.retry(edit self, frames: [Frame]) {
+  claim every frame: Frame {
+    @times(frame) == (old self).times(frame) + times_in(frames, frame)
+  }
+
+  if not frames.is_empty() { @retries.push(copy frames) }
+}
+
+// Queues the frames again as two batches, to narrow down which of them is bad.
+pub fn Backlog.split(edit self, frames: [Frame]) {
+  claim every frame: Frame {
+    @times(frame) == (old self).times(frame) + times_in(frames, frame)
+  }
+
+  middle = frames.size / 2
+  @retry(frames[middle..])
+  @retry(frames[..middle])
+}
+
+pub fn Backlog.trim(edit self, range: Range) {
+  claim every frame: Frame {
+    @times(frame) == if range.has(frame) { (old self).times(frame) } else { 0 }
+  }
+
+  @previews.retain(frame => range.has(frame))
+  @regular.retain(frame => range.has(frame))
+  retries = replace(edit @retries, [])
+  for batch in retries { @retry(range.select(batch)) }
+}
+
+pub fn Backlog.next_kind(self) -> Kind? {
+  claim if result is none {
+    every frame: Frame { @times(frame) == 0 }
+  }
+
+  if not @previews.is_empty() { return :preview }
+  if not @retries.is_empty() { return :retry }
+  if not @regular.is_empty() { return :regular }
+  none
+}
+
+// Removes the most urgent batch. It's empty only if nothing is waiting.
+pub fn Backlog.next_batch(edit self, size: BatchSize) -> List<Frame> {
+  claim result.is_empty() == ((old self).next_kind() is none)
+  claim every frame: Frame {
+    @times(frame) + times_in(result, frame) == (old self).times(frame)
+  }
+
+  kind = @next_kind() else return []
+  match kind {
+    :preview => take_front(edit @previews, size)
+    :retry => @retries.remove(@retries.size - 1)
+    :regular => take_front(edit @regular, size)
+  }
+}
+
+fn take_front(edit waiting: Deque<Frame>, size: BatchSize) -> List<Frame> {
+  claim result + waiting.items() == old waiting.items()
+  claim result.size == min(size, old waiting.size)
+
+  var batch = List<Frame>()
+  while batch.size < size {
+    invariant batch + waiting.items() == old waiting.items()
+
+    batch.push(waiting.pop_front() else break)
+  }
+
+  batch
+}

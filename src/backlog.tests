@@ -1,0 +1,46 @@
+fn backlog_of(range: Range) -> Backlog {
+  var backlog = Backlog()
+  backlog.add(range.frames())
+  backlog
+}
+
+fn Backlog.drain(edit self, size: BatchSize) -> List<List<Frame>> {
+  var batches = List<List<Frame>>()
+  while @next_kind() is not none { batches.push(@next_batch(size)) }
+  batches
+}
+
+test "scattered frames come first, and then the rest in order" {
+  var backlog = backlog_of(Range { first: 1, last: 13 })
+  expect backlog.drain(6) == [[1, 4, 7, 10, 13], [2, 3, 5, 6, 8, 9], [11, 12]]
+}
+
+test "a preview has both ends, and even gaps" (first: u16, span: u8) {
+  last = Int(first) + span
+  var backlog = backlog_of(Range { first, last })
+  preview = backlog.next_batch(10)
+  expect preview.size == min(5, Int(span) + 1)
+  expect preview.first() == Int(first) and preview.last() == last
+  for at in 1..preview.size {
+    expect span / 4 <= preview[at] - preview[at - 1] <= span / 4 + 1
+  }
+}
+
+test "a preview keeps to the batch size" {
+  var backlog = backlog_of(Range { first: 1, last: 6 })
+  expect backlog.drain(2) == [[1, 2], [3, 4], [6], [5]]
+}
+
+test "the halves of a split batch go ahead of regular work" {
+  var backlog = backlog_of(Range { first: 1, last: 9 })
+  failed = backlog.next_batch(8)
+  backlog.split(failed)
+  expect backlog.drain(8) == [[1, 3], [5, 7, 9], [2, 4, 6, 8]]
+}
+
+test "a trim reaches every kind of batch, and leaves no empty one" {
+  var backlog = backlog_of(Range { first: 1, last: 9 })
+  backlog.split([10, 11, 12, 13])
+  backlog.trim(Range { first: 5, last: 10 })
+  expect backlog.drain(8) == [[5, 7, 9], [10], [6, 8]]
+}
