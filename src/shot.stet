@@ -1,0 +1,189 @@
+// One shot in the new tracker: what artists' changes and workers' results do to it.
+import ./backlog { Backlog, BatchSize }
+import ./frames { Frame, Range, Revision, times_in }
+import ./pictures { Pictures }
+
+pub type Shot {
+  pub readonly revision: Revision,
+  pub readonly range: Range,
+  pub readonly pictures: Pictures,
+  pub readonly backlog: Backlog,
+  // These failed in a batch of their own. They wait for the next revision.
+  pub readonly bad_frames: Set<Frame>,
+}
+  // Nothing outside the range is queued, held or blamed.
+  claim every frame: Frame {
+    if not @range.has(frame) {
+      @backlog.times(frame) == 0
+        and not @pictures.revisions.has(frame)
+        and not @bad_frames.has(frame)
+    }
+  }
+
+spec fn Shot.queued(self, frame: Frame) -> Int { @backlog.times(frame) }
+spec fn Shot.held(self, frame: Frame) -> Revision? { @pictures.revisions.get(frame) }
+
+pub fn Shot.new(range: Range) -> Shot {
+  claim result.revision == 1 and result.range == range and result.bad_frames.is_empty()
+  claim every frame: Frame { result.queued(frame) == Int(range.has(frame)) }
+  claim every frame: Frame { result.held(frame) is none }
+
+  var waiting = Backlog()
+  waiting.add(range.frames())
+  Shot { revision: 1, range, pictures: Pictures(), backlog: waiting, bad_frames: Set() }
+}
+
+pub fn Shot.is_finished(self) -> Bool {
+  claim result == every frame in @range.first..=@range.last { @held(frame) == @revision }
+
+  @pictures.are_complete(@range, @revision)
+}
+
+// The older pictures stay, so that there's something to look at until they're replaced.
+pub fn Shot.revise(edit self) {
+  claim @revision == old @revision + 1 and @range == old @range and @bad_frames.is_empty()
+  claim every frame: Frame { @queued(frame) == Int(@range.has(frame)) }
+  claim identical(@pictures, old @pictures)
+
+  @revision += 1
+  @bad_frames.clear()
+  @backlog = Backlog()
+  @backlog.add(@range.frames())
+}
+
+pub fn Shot.trim(edit self, range: Range) {
+  require @range.covers(range)
+
+  claim @range == range and @revision == old @revision
+  claim every frame in range.first..=range.last {
+    @queued(frame) == (old self).queued(frame)
+      and @held(frame) == (old self).held(frame)
+      and @bad_frames.has(frame) == (old @bad_frames).has(frame)
+  }
+
+  @backlog.trim(range)
+  @pictures.trim(range)
+  @bad_frames.retain(frame => range.has(frame))
+  @range = range
+}
+
+pub fn Shot.extend(edit self, range: Range) {
+  require range.covers(@range)
+
+  // Each added frame is queued once, and nothing else changes.
+  claim every frame: Frame {
+    if range.first <= frame < old @range.first or old @range.last < frame <= range.last {
+      @queued(frame) == 1
+    } else {
+      @queued(frame) == (old self).queued(frame)
+    }
+  }
+
+  claim identical(self, Shot { ..old self, range, backlog: @backlog })
+
+  added = range.frames().filter(frame => not @range.has(frame))
+  @range = range
+  @backlog.add(added)
+}
+
+pub fn Shot.next_batch(edit self, size: BatchSize) -> List<Frame> {
+  claim every frame: Frame {
+    @queued(frame) + times_in(result, frame) == (old self).queued(frame)
+  }
+
+  claim identical(self, Shot { ..old self, backlog: @backlog })
+
+  @backlog.next_batch(size)
+}
+
+// Takes a batch that was rendered, and returns the frames whose pictures are to be stored.
+pub fn Shot.accept(edit self, revision: Revision, batch: [Frame]) -> List<Frame> {
+  require revision <= @revision
+
+  // A late result never replaces a newer one.
+  claim every frame: Frame {
+    if (old self).held(frame) is some(held) and held >= revision {
+      @held(frame) == held and not result.has(frame)
+    }
+  }
+
+  // A frame only gets a revision by being rendered from it.
+  claim every frame: Frame {
+    if result.has(frame) {
+      batch.has(frame) and @held(frame) == revision
+    } else {
+      @held(frame) == (old self).held(frame)
+    }
+  }
+
+  // No result that's wanted is dropped.
+  claim every frame in batch {
+    if @range.has(frame) { @held(frame) is some(held) and held >= revision }
+  }
+
+  claim identical(self, Shot { ..old self, pictures: @pictures })
+
+  var stored = List<Frame>()
+  for at, next in batch {
+    invariant every frame: Frame {
+      stored.has(frame)
+        == (batch[..at].has(frame)
+          and @range.has(frame)
+          and not ((old self).held(frame) is some(held) and held >= revision))
+    }
+
+    invariant every frame: Frame {
+      if stored.has(frame) {
+        @held(frame) == revision
+      } else {
+        @held(frame) == (old self).held(frame)
+      }
+    }
+
+    if @range.has(next) and @pictures.offer(next, revision) { stored.push(next) }
+  }
+
+  stored
+}
+
+spec fn Shot.times_wanted(self, revision: Revision, batch: [Frame], frame: Frame) -> Int {
+  if revision == @revision and @range.has(frame) { times_in(batch, frame) } else { 0 }
+}
+
+// Takes a batch that crashed the renderer, which doesn't say at what frame.
+pub fn Shot.isolate(edit self, revision: Revision, batch: [Frame]) {
+  // A frame is blamed only for failing alone, in the current revision.
+  claim every frame: Frame {
+    @bad_frames.has(frame)
+      == ((old @bad_frames).has(frame)
+        or (batch == [frame] and revision == @revision and @range.has(frame)))
+  }
+
+  claim every frame: Frame {
+    @queued(frame)
+      == (old self).queued(frame)
+        + if batch.size > 1 { @times_wanted(revision, batch, frame) } else { 0 }
+  }
+
+  claim identical(self, Shot { ..old self, backlog: @backlog, bad_frames: @bad_frames })
+
+  if revision != @revision { return }
+
+  // The size before any trim is what counts, since the bad frame may be one that was trimmed off.
+  if batch is [frame] {
+    if @range.has(frame) { @bad_frames.add(frame) }
+  } else {
+    @backlog.split(@range.select(batch))
+  }
+}
+
+// Takes a batch whose worker left. That says nothing about its frames, so it isn't split.
+pub fn Shot.requeue(edit self, revision: Revision, batch: [Frame]) {
+  claim every frame: Frame {
+    @queued(frame) == (old self).queued(frame) + @times_wanted(revision, batch, frame)
+  }
+
+  claim identical(self, Shot { ..old self, backlog: @backlog })
+
+  if revision == @revision { @backlog.retry(@range.select(batch)) }
+}
