@@ -1,0 +1,3 @@
+module wrongframes
+
+go 1.22

@@ -1,0 +1,44 @@
+// The studio's Go code, in renderq/. farm.go answers the port.
+import ./frames { Frame, Revision }
+
+// A length of time, or the time since the night began.
+pub type Seconds = Int where it >= 0
+
+pub data Batch { shot: Text, revision: Revision, frames: List<Frame> }
+
+// A batch that fails, or is lost because its worker left, delivers none of its frames.
+pub type Outcome = rendered | failed | lost
+
+pub data Attempt {
+  batch: Batch,
+  worker: Text,
+  started: Seconds,
+  ended: Seconds,
+  outcome: Outcome,
+  renders: Size,  // How many frames the worker got through, counting one that crashed.
+}
+
+// The simulated workers and their clock.
+pub foreign type Pool
+
+pub port Farm {
+  Pool.new() -> Pool
+  Pool.join(edit self, worker: Str, seconds_per_frame: Seconds)
+
+  // Returns the batch that the worker was running, if any.
+  Pool.leave(edit self, worker: Str) -> Attempt?
+
+  // Makes these frames of a revision crash the renderer.
+  Pool.break_frames(edit self, shot: Str, revision: Revision, frames: [Frame])
+
+  Pool.has_idle_worker(self) readonly -> Bool
+
+  // There has to be an idle worker.
+  Pool.start(edit self, batch: Batch)
+
+  // When the next running batch will end, or none if every worker is idle.
+  Pool.next_end(self) readonly -> Seconds?
+
+  // Moves the clock forward, no further than `next_end`, and returns the batches that end then.
+  Pool.advance(edit self, to: Seconds) -> List<Attempt>
+}
