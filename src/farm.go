@@ -44,3 +44,14 @@ func (p *Pool) Advance(to Int) []Attempt {
 	}
 	return ended
 }
+
+// Queue gets the methods that need no conversion by embedding.
+type Queue struct{ *renderq.Queue }
+
+func QueueOpen(batchSize Int) *Queue { return &Queue{renderq.NewQueue(batchSize)} }
+
+func (q *Queue) Dispatch(pool *Pool) { q.Queue.Dispatch(&pool.Pool) }
+
+func (q *Queue) Complete(batch Batch, outcome Outcome) []Int {
+	return q.Queue.Complete(renderq.Batch(batch), renderq.Outcome(outcome))
+}

@@ -1,4 +1,5 @@
 // The studio's Go code, in renderq/. farm.go answers the port.
+import ./backlog { BatchSize }
 import ./frames { Frame, Revision }
 
 // A length of time, or the time since the night began.
@@ -21,6 +22,9 @@ pub data Attempt {
 // The simulated workers and their clock.
 pub foreign type Pool
 
+// The older queue's batching and completion flags. renderq/queue.go describes its operations.
+pub foreign type Queue
+
 pub port Farm {
   Pool.new() -> Pool
   Pool.join(edit self, worker: Str, seconds_per_frame: Seconds)
@@ -41,4 +45,14 @@ pub port Farm {
 
   // Moves the clock forward, no further than `next_end`, and returns the batches that end then.
   Pool.advance(edit self, to: Seconds) -> List<Attempt>
+
+  Queue.open(batch_size: BatchSize) -> Queue
+  Queue.submit(edit self, shot: Str, first: Frame, last: Frame)
+  Queue.revise(edit self, shot: Str)
+  Queue.trim(edit self, shot: Str, first: Frame, last: Frame)
+  Queue.extend(edit self, shot: Str, first: Frame, last: Frame)
+  Queue.dispatch(edit self, edit pool: Pool)
+  Queue.complete(edit self, batch: Batch, outcome: Outcome) -> List<Frame>
+  Queue.waiting(self, shot: Str) readonly -> Size
+  Queue.is_finished(self, shot: Str) readonly -> Bool
 }

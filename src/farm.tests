@@ -44,3 +44,59 @@ test "a worker that leaves loses its batch" {
   expect pool.leave("busy") is some(Attempt { outcome: :lost, ended: 25, renders: 2, .. })
   expect not pool.has_idle_worker() and pool.next_end() is none
 }
+
+// Runs the queue until the workers have nothing to do, and returns the batches as they end.
+fn run_out(edit queue: Queue, edit pool: Pool) -> List<List<Frame>> {
+  var batches = List<List<Frame>>()
+  loop {
+    queue.dispatch(edit pool)
+    end = pool.next_end() else return batches
+    for attempt in pool.advance(end) {
+      _ = queue.complete(attempt.batch, attempt.outcome)
+      batches.push(attempt.batch.frames)
+    }
+  }
+}
+
+fn one_worker() -> Pool {
+  var pool = Pool()
+  pool.join("blade", 10)
+  pool
+}
+
+fn queue_of_five() -> Queue {
+  var queue = Queue.open(3)
+  queue.submit("fort", 1, 5)
+  queue
+}
+
+test "the older queue renders consecutive frames, and starts again after an extension" {
+  var pool = one_worker(), queue = queue_of_five()
+  expect run_out(edit queue, edit pool) == [[1, 2, 3], [4, 5]]
+  expect queue.is_finished("fort")
+  queue.extend("fort", 1, 6)
+  expect queue.waiting("fort") == 6 and not queue.is_finished("fort")
+}
+
+test "the older queue keeps the right flags through a trim" {
+  var pool = one_worker(), queue = queue_of_five()
+  expect queue.complete(three_frames(), :rendered) == [1, 2, 3]
+  queue.trim("fort", 3, 4)
+  expect run_out(edit queue, edit pool) == [[4]]
+  expect queue.is_finished("fort")
+}
+
+test "the older queue takes a late result for the current revision's" {
+  var pool = one_worker(), queue = queue_of_five()
+  queue.dispatch(edit pool)
+  queue.revise("fort")
+  expect run_out(edit queue, edit pool) == [[1, 2, 3], [4, 5]]
+  expect queue.is_finished("fort")
+}
+
+test "the older queue tries a failing batch three times, whole" {
+  var pool = one_worker(), queue = queue_of_five()
+  pool.break_frames("fort", 1, [2])
+  expect run_out(edit queue, edit pool) == [[1, 2, 3], [4, 5], [1, 2, 3], [1, 2, 3]]
+  expect not queue.is_finished("fort")
+}
