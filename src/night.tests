@@ -1,0 +1,67 @@
+test "every kind of event is read" {
+  night = parse("""
+    # A comment, and then a blank line.
+
+    0:00 join blade 90
+    0:00 submit किला 1-10 bad 3 4  # Another comment.
+    0:01:30 revise किला
+    1:00 trim किला 2-9
+    1:00 extend किला 2-12
+    2:00 leave blade
+    25:00 end
+    """)
+  expect night.end == 90_000
+  expect night.events == [
+    Event { at: 0, action: :join("blade", 90) },
+    Event { at: 0, action: :change("किला", :submit(Range { first: 1, last: 10 }, [3, 4])) },
+    Event { at: 90, action: :change("किला", :revise([])) },
+    Event { at: 3600, action: :change("किला", :trim(Range { first: 2, last: 9 })) },
+    Event { at: 3600, action: :change("किला", :extend(Range { first: 2, last: 12 })) },
+    Event { at: 7200, action: :leave("blade") },
+  ]
+}
+
+test "a file from Windows is read" {
+  expect parse("\u{feff}0:00\tjoin blade 90\r\n1:00 end\r\n").end == 3600
+}
+
+test "a mistake is refused, with its line number" {
+  (line, problem) = each(
+    ("1:00 join \u{1b}[2J 5", Problem.not_text),
+    ("revise fort", Problem.bad_time),
+    ("1:60 end", Problem.bad_time),
+    ("1:5 end", Problem.bad_time),
+    ("4294967296:00 end", Problem.bad_time),
+    ("0:59:59 end", Problem.out_of_order),
+    ("1:00", Problem.bad_event),
+    ("1:00 trim fort 5-9 bad 6", Problem.bad_event),
+    ("1:00 join other 0", Problem.bad_speed),
+    ("1:00 extend fort 5-4294967296", Problem.bad_frame),
+    ("1:00 trim fort 9-5", Problem.bad_range),
+    ("1:00 revise fort bad", Problem.bad_ending),
+    ("1:00 join blade 5", Problem.worker_present),
+    ("1:00 leave other", Problem.worker_absent),
+    ("1:00 submit fort 1-2", Problem.shot_known),
+    ("1:00 revise river", Problem.shot_unknown),
+    ("1:00 trim fort 4-8", Problem.trim_adds),
+    ("1:00 extend fort 6-20", Problem.extend_removes),
+  )
+  expect parse("0:00 join blade 5\n1:00 submit fort 5-9\n{line}") fails InvalidLine {
+    number: 3,
+    problem: found,
+  } and found == problem
+}
+
+expect parse("1:00 end\n1:00 join blade 5") fails InvalidLine { number: 2, problem: :after_end }
+expect parse([0xff]) fails InvalidLine { number: 1, problem: :not_text }
+
+test "a time reads back as it's written" (time: u32) {
+  expect parse_time(time_text(time)) == Int(time)
+}
+
+test "damaged input is read or refused" (position: u8, new_byte: u8?) {
+  var input = copy "0:00 join a 5\n0:00 submit b 1-9 bad 2\n0:01:05 trim b 2-8\n1:00 end".bytes
+  index = Int(position) % input.size
+  if new_byte is some(byte) { input[index] = byte } else { input.truncate(index) }
+  _ = parse(input) catch invalid { expect 1 <= invalid.number <= 5 }
+}
