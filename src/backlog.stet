@@ -29,6 +29,10 @@ pub fn Backlog.new() -> Backlog {
   Backlog { previews: Deque(), retries: [], regular: Deque() }
 }
 
+pub fn Backlog.frame_count(self) -> Int {
+  @previews.size + @retries.sum(batch => batch.size) + @regular.size
+}
+
 // A preview has the first frame, the last, and others evenly spaced between them.
 fn is_previewed(position: Size, frame_count: Size) -> Bool {
   preview_frames.any_below(step => position == step * (frame_count - 1) / (preview_frames - 1))

@@ -1,0 +1,39 @@
+// What a night is replayed against: the older Go queue, or the new tracker.
+import ./farm { Batch, Outcome, Pool, Queue }
+import ./frames { Frame }
+import ./night { Change }
+
+pub trait Scheduler {
+  apply(edit self, name: Str, change: Change)
+
+  // Starts batches until there's no idle worker, or nothing is waiting.
+  fill(edit self, edit pool: Pool)
+
+  // Takes a batch that has ended, and returns the frames whose pictures are to be stored.
+  settle(edit self, batch: Batch, outcome: Outcome) -> List<Frame>
+
+  frames_waiting(self, name: Str) -> Int
+  calls_finished(self, name: Str) -> Bool
+
+  // The frames that it has found to be bad, in order.
+  bad_frames(self, name: Str) -> List<Frame>
+}
+
+pub Queue is Scheduler {
+  fn apply(edit self, name: Str, change: Change) {
+    match change {
+      :submit(range, _) => @submit(name, range.first, range.last)
+      :revise(_) => @revise(name)
+      :trim(range) => @trim(name, range.first, range.last)
+      :extend(range) => @extend(name, range.first, range.last)
+    }
+  }
+
+  fn fill(edit self, edit pool: Pool) { @dispatch(edit pool) }
+  fn settle(edit self, batch: Batch, outcome: Outcome) -> List<Frame> { @complete(batch, outcome) }
+  fn frames_waiting(self, name: Str) -> Int { @waiting(name) }
+  fn calls_finished(self, name: Str) -> Bool { @is_finished(name) }
+
+  // It never finds out which frame of a batch was at fault.
+  fn bad_frames(self, _name: Str) -> List<Frame> { [] }
+}
