@@ -1,0 +1,84 @@
+// Accounts for every render of one shot. It sees only the night's changes and what was stored, so
+// it judges both schedulers alike, whatever they believe.
+import ./farm { Attempt }
+import ./frames { Frame, Range, Revision }
+
+// Why a render was wasted.
+pub table Waste | label: Str {
+  superseded    | "revised after it arrived"
+  late          | "revised before it arrived"
+  overwritten   | "overwritten by a late result"
+  trimmed       | "trimmed off"
+  repeated      | "already rendered"
+  failed        | "in a failed batch"
+  lost          | "lost with a worker"
+}
+
+pub type Ledger {
+  pub readonly revision: Revision,
+  pub readonly range: Range,
+  pub readonly renders: Int,
+  // The frames in the range whose stored picture is from the current revision.
+  current: Set<Frame>,
+  waste: Map<Waste, Int>,
+}
+  // Every render is counted once.
+  claim @renders == @kept() + @waste.values().sum()
+
+pub fn Ledger.new(range: Range) -> Ledger {
+  Ledger { revision: 1, range, renders: 0, current: Set(), waste: Map() }
+}
+
+pub fn Ledger.kept(self) -> Int { @current.size }
+pub fn Ledger.wasted(self) -> Int { @waste.values().sum() }
+pub fn Ledger.wasted_by(self, reason: Waste) -> Int { @waste.get(reason) else 0 }
+
+// How many frames have no picture from the current revision.
+pub fn Ledger.lacking(self) -> Int { @range.last - @range.first + 1 - @kept() }
+
+pub fn Ledger.revise(edit self) {
+  @revision += 1
+  @waste.get_or_insert(:superseded, 0) += @current.size
+  @current.clear()
+}
+
+pub fn Ledger.set_range(edit self, range: Range) {
+  before = @current.size
+  @range = range
+  @current.retain(frame => range.has(frame))
+  @waste.get_or_insert(:trimmed, 0) += before - @current.size
+}
+
+// `stored` has the frames of the attempt whose pictures the scheduler chose to store.
+pub fn Ledger.record(edit self, attempt: Attempt, stored: Set<Frame>) {
+  match attempt.outcome {
+    :failed => @add_wasted(:failed, attempt.renders)
+    :lost => @add_wasted(:lost, attempt.renders)
+    :rendered => for frame in attempt.batch.frames {
+      @add_picture(frame, attempt.batch.revision, stored.has(frame))
+    }
+  }
+}
+
+fn Ledger.add_wasted(edit self, reason: Waste, renders: Size) {
+  @renders += renders
+  @waste.get_or_insert(reason, 0) += renders
+}
+
+fn Ledger.add_picture(edit self, frame: Frame, revision: Revision, is_stored: Bool) {
+  if revision != @revision {
+    @add_wasted(:late, 1)
+    if is_stored and @current.swap_remove(frame) { @waste.get_or_insert(:overwritten, 0) += 1 }
+  } else if not @range.has(frame) {
+    @add_wasted(:trimmed, 1)
+  } else if @current.has(frame) {
+    @add_wasted(:repeated, 1)
+  } else {
+    if not is_stored {
+      panic("both schedulers store a current picture that a shot lacks")
+    }
+
+    @renders += 1
+    @current.add(frame)
+  }
+}
