@@ -1,0 +1,94 @@
+// Plays a night's events against one scheduler, with a Go pool of its own.
+import ./farm { Attempt, Pool, Seconds }
+import ./frames { Frame }
+import ./ledger { Ledger }
+import ./night { Change, Night }
+import ./scheduler { Scheduler }
+
+// How many of a shot's frames were waiting just before a change to it, and just after.
+pub data Effect { at: Seconds, shot: Text, change: Change, before: Int, after: Int }
+
+pub data ShotResult { ledger: Ledger, is_called_finished: Bool, bad_frames: List<Frame> }
+
+pub data Run {
+  effects: List<Effect>,
+  attempts: List<Attempt>,  // In the order that they ended.
+  shots: Map<Text, ShotResult>,
+}
+
+type Replay<S: Scheduler> {
+  scheduler: S,
+  pool: Pool,
+  now: Seconds = 0,
+  ledgers: Map<Text, Ledger> = Map(),
+  effects: List<Effect> = [],
+  attempts: List<Attempt> = [],
+}
+
+pub fn run<S: Scheduler>(night: Night, take scheduler: S) -> Run {
+  var replay = Replay { scheduler, pool: Pool() }
+  for event in night.events {
+    replay.work_until(event.at)
+    match event.action {
+      :join(worker, seconds_per_frame) => replay.pool.join(worker, seconds_per_frame)
+      :leave(worker) => if replay.pool.leave(worker) is some(lost) { replay.record(lost) }
+      :change(shot, change) => replay.change(shot, change)
+    }
+  }
+
+  if night.end is some(end) { replay.work_until(end) } else { replay.work_until_idle() }
+
+  var shots = Map<Text, ShotResult>()
+  for name, ledger in replay.ledgers {
+    shots[name] = ShotResult {
+      ledger,
+      is_called_finished: replay.scheduler.calls_finished(name),
+      bad_frames: replay.scheduler.bad_frames(name),
+    }
+  }
+
+  Run { effects: take replay.effects, attempts: take replay.attempts, shots }
+}
+
+// Batches that end at the deadline are taken in. None starts then, since more events may follow at
+// the same time.
+fn Replay.work_until(edit self, deadline: Seconds) {
+  while @now < deadline {
+    @scheduler.fill(edit @pool)
+    @advance(min(@pool.next_end() else deadline, deadline))
+  }
+}
+
+fn Replay.work_until_idle(edit self) {
+  loop {
+    @scheduler.fill(edit @pool)
+    @advance(@pool.next_end() else return)
+  }
+}
+
+fn Replay.advance(edit self, to: Seconds) {
+  @now = to
+  for attempt in take @pool.advance(to) { @record(attempt) }
+}
+
+fn Replay.record(edit self, take attempt: Attempt) {
+  stored = @scheduler.settle(attempt.batch, attempt.outcome)
+  @ledgers[attempt.batch.shot].record(attempt, Set.of(stored))
+  @attempts.push(attempt)
+}
+
+fn Replay.change(edit self, shot: Str, change: Change) {
+  before = if change is :submit(_, _) { 0 } else { @scheduler.frames_waiting(shot) }
+  @scheduler.apply(shot, change)
+  @effects.push(Effect { at: @now, shot, change, before, after: @scheduler.frames_waiting(shot) })
+
+  match change {
+    :submit(range, _) => @ledgers[shot] = Ledger(range)
+    :revise(_) => @ledgers[shot].revise()
+    :trim(range) | :extend(range) => @ledgers[shot].set_range(range)
+  }
+
+  if change is :submit(_, bad_frames) | :revise(bad_frames) {
+    @pool.break_frames(shot, @ledgers[shot].revision, bad_frames)
+  }
+}
