@@ -1,4 +1,4 @@
-// wrongframes [--batch-size N] [NIGHT]
+// wrongframes [--batch-size N] [--batches] [NIGHT]
 //
 // Plays one night's events against the older Go queue and the new tracker, and compares them.
 import cli
@@ -14,6 +14,7 @@ import ./tracker { Tracker }
 data Options {
   file: cli.File?,            // the night's events, or else standard input
   batch_size: BatchSize = 8,  // the most frames that a worker takes at once
+  batches: Bool,              // list every batch before the report
 }
 
 Options is cli.Cli { file as "NIGHT" }
@@ -30,7 +31,8 @@ fn main() -> u8 {
 
   older = replay.run(events, Queue.open(options.batch_size))
   newer = replay.run(events, Tracker(options.batch_size))
-  io.write_stdout(report.comparison(older, newer)) catch e {
+  listing = if options.batches { report.batches(older, newer) } else { "" }
+  io.write_stdout(listing + report.comparison(older, newer)) catch e {
     return io.report(3, "wrongframes: the output is incomplete: {e}")
   }
 

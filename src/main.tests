@@ -43,3 +43,29 @@ test "mistakes are reported, with their exit codes" with scenarios {
     expect run_command("--batch-size 0 monsoon.night").exit_code == 2
   })
 }
+
+test "--batches shows the preview and the splitting" with scenarios {
+  input = "0:00 join blade 1\n0:00 submit fort 1-9 bad 8"
+  listing = """
+    Old batches
+    started  ended    worker  shot     outcome   frames
+    0:00:00  0:00:05  blade   fort v1  rendered  1 2 3 4 5
+    0:00:05  0:00:08  blade   fort v1  failed    6 7 8 9
+    0:00:08  0:00:11  blade   fort v1  failed    6 7 8 9
+    0:00:11  0:00:14  blade   fort v1  failed    6 7 8 9
+
+    New batches
+    started  ended    worker  shot     outcome   frames
+    0:00:00  0:00:05  blade   fort v1  rendered  1 3 5 7 9
+    0:00:05  0:00:09  blade   fort v1  failed    2 4 6 8
+    0:00:09  0:00:11  blade   fort v1  rendered  2 4
+    0:00:11  0:00:13  blade   fort v1  failed    6 8
+    0:00:13  0:00:14  blade   fort v1  rendered  6
+    0:00:14  0:00:15  blade   fort v1  failed    8
+    """
+  with_tool(() => {
+    summary = run_command("--batch-size 5", input: input).stdout
+    expect run_command("--batch-size 5 --batches", input: input)
+      == CommandResult { stdout: "{listing}\n\n{summary}" }
+  })
+}

@@ -1,5 +1,6 @@
 // Sets the two runs of a night side by side. Both have the same shots and the same changes.
 import unicode
+import ./frames { Frame }
 import ./ledger { Ledger, Waste }
 import ./night { time_text }
 import ./replay { Effect, Run, ShotResult }
@@ -11,6 +12,26 @@ pub fn comparison(older: Run, newer: Run) -> Text {
     renders(older, newer),
     disagreements(older, newer),
   ].join("\n")
+}
+
+pub fn batches(older: Run, newer: Run) -> Text {
+  batches_of("Old batches", older) + "\n" + batches_of("New batches", newer) + "\n"
+}
+
+fn batches_of(title: Str, run: Run) -> Text {
+  var rows = List<List<Text>>()
+  for attempt in run.attempts.sorted_by(it => it.started) {
+    rows.push([
+      time_text(attempt.started),
+      time_text(attempt.ended),
+      attempt.worker,
+      "{attempt.batch.shot} v{attempt.batch.revision}",
+      attempt.outcome.name,
+      frame_list(attempt.batch.frames),
+    ])
+  }
+
+  section(title, ["started", "ended", "worker", "shot", "outcome", "frames"], rows)
 }
 
 fn section(
@@ -82,9 +103,10 @@ fn verdict(shot: ShotResult) -> Text {
 
 fn blame(shot: ShotResult) -> Text {
   if shot.bad_frames.is_empty() { return "" }
-  numbers = shot.bad_frames.map(frame => "{frame}").join(" ")
-  " (bad: {numbers})"
+  " (bad: {frame_list(shot.bad_frames)})"
 }
+
+fn frame_list(frames: [Frame]) -> Text { frames.map(frame => "{frame}").join(" ") }
 
 fn renders(older: Run, newer: Run) -> Text {
   var rows: List<List<Text>> = [
