@@ -18,3 +18,19 @@
 7. Every render in the report is counted once, as kept or as wasted.
 
 Rules 1 to 6 are about the new tracker. The older queue breaks them, which is what the report shows.
+
+## Other rules
+- At one moment, batches end first, then the events apply in the file's order, and then batches start.
+- A batch goes to the idle worker that joined first. A running batch is never canceled.
+- Both sides take shots in the order of first submission. The new tracker starts every preview first,
+  then failed and lost batches, and then the rest.
+- A revision is previewed again, and so are an extension's added frames. A preview is made of real
+  renders, which count toward finishing.
+- A batch stops at its first bad frame and delivers nothing. The frames up to and including that one
+  are wasted renders. A lost batch wastes the whole frames that its worker got through.
+- A frame that has failed alone isn't tried again until the next revision, unless it's trimmed off
+  and put back.
+- A render is kept if, when the report is taken, it's the stored picture of a frame in the shot's
+  range, from the current revision. Batches that are still running aren't counted at all.
+- A trim or an extension to the same range is accepted. The old queue still starts again after such
+  an extension.
