@@ -118,11 +118,7 @@ fn take_front(edit waiting: Deque<Frame>, size: BatchSize) -> List<Frame> {
   claim result.size == min(size, old waiting.size)
 
   var batch = List<Frame>()
-  while batch.size < size {
-    invariant batch + waiting.items() == old waiting.items()
-
-    batch.push(waiting.pop_front() else break)
-  }
+  while batch.size < size { batch.push(waiting.pop_front() else break) }
 
   batch
 }

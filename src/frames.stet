@@ -33,13 +33,7 @@ pub fn Range.frames(self) -> List<Frame> {
   }
 
   var frames = List<Frame>()
-  for next in @first..@last + 1 {
-    invariant every frame: Frame {
-      times_in(frames, frame) == if @first <= frame < next { 1 } else { 0 }
-    }
-
-    frames.push(next)
-  }
+  for next in @first..@last + 1 { frames.push(next) }
 
   frames
 }

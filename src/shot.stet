@@ -124,22 +124,7 @@ pub fn Shot.accept(edit self, revision: Revision, batch: [Frame]) -> List<Frame>
   claim identical(self, Shot { ..old self, pictures: @pictures })
 
   var stored = List<Frame>()
-  for at, next in batch {
-    invariant every frame: Frame {
-      stored.has(frame)
-        == (batch[..at].has(frame)
-          and @range.has(frame)
-          and not ((old self).held(frame) is some(held) and held >= revision))
-    }
-
-    invariant every frame: Frame {
-      if stored.has(frame) {
-        @held(frame) == revision
-      } else {
-        @held(frame) == (old self).held(frame)
-      }
-    }
-
+  for next in batch {
     if @range.has(next) and @pictures.offer(next, revision) { stored.push(next) }
   }
 
