@@ -23,6 +23,23 @@ pub spec fn Backlog.times(self, frame: Frame) -> Int {
     + times_in(@regular.items(), frame)
 }
 
+// All that's waiting, of every kind.
+pub spec fn Backlog.frames(self) -> [Frame] {
+  claim every frame: Frame { times_in(result, frame) == @times(frame) }
+
+  @previews.items() + joined(@retries) + @regular.items()
+}
+
+spec fn joined(batches: [List<Frame>]) -> [Frame] {
+  claim result.size == batches.sum(batch => batch.size)
+  claim every frame: Frame {
+    times_in(result, frame) == batches.sum(batch => times_in(batch, frame))
+  }
+
+  last = batches.last() else return []
+  joined(batches[..batches.size - 1]) + last
+}
+
 pub fn Backlog.new() -> Backlog {
   claim every frame: Frame { result.times(frame) == 0 }
 
@@ -30,6 +47,8 @@ pub fn Backlog.new() -> Backlog {
 }
 
 pub fn Backlog.frame_count(self) -> Int {
+  claim result == @frames().size
+
   @previews.size + @retries.sum(batch => batch.size) + @regular.size
 }
 
@@ -42,6 +61,8 @@ pub fn Backlog.add(edit self, frames: [Frame]) {
   claim every frame: Frame {
     @times(frame) == (old self).times(frame) + times_in(frames, frame)
   }
+
+  claim @frames().size == (old self).frames().size + frames.size
 
   for position, next in frames {
     invariant every frame: Frame {

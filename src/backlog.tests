@@ -44,3 +44,9 @@ test "a trim reaches every kind of batch, and leaves no empty one" {
   backlog.trim(Range { first: 5, last: 10 })
   expect backlog.drain(8) == [[5, 7, 9], [10], [6, 8]]
 }
+
+test "frames of every kind count as waiting" {
+  var backlog = backlog_of(Range { first: 1, last: 9 })
+  backlog.split([10, 11, 12])
+  expect backlog.frame_count() == 12
+}

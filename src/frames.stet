@@ -16,6 +16,8 @@ pub fn Range.has(self, frame: Int) -> Bool { @first <= frame <= @last }
 
 pub fn Range.covers(self, other: Range) -> Bool { @first <= other.first and other.last <= @last }
 
+pub spec fn Range.size(self) -> Int { @last - @first + 1 }
+
 pub spec fn times_in(frames: [Frame], frame: Frame) -> Int { frames.count(it => it == frame) }
 
 // Returns those of the frames that are in the range.
@@ -32,8 +34,27 @@ pub fn Range.frames(self) -> List<Frame> {
     times_in(result, frame) == if @has(frame) { 1 } else { 0 }
   }
 
+  claim result.size == @size() and every at, frame in result { frame == @first + at }
+
   var frames = List<Frame>()
   for next in @first..@last + 1 { frames.push(next) }
+
+  frames
+}
+
+// The frames that this range adds to one that it covers.
+pub fn Range.frames_outside(self, inner: Range) -> List<Frame> {
+  require @covers(inner)
+
+  claim every frame: Frame {
+    times_in(result, frame) == Int(@has(frame) and not inner.has(frame))
+  }
+
+  claim result.size == @size() - inner.size()
+
+  var frames = List<Frame>()
+  for next in @first..inner.first { frames.push(next) }
+  for next in inner.last + 1..@last + 1 { frames.push(next) }
 
   frames
 }

@@ -27,6 +27,7 @@ pub fn Shot.new(range: Range) -> Shot {
   claim result.revision == 1 and result.range == range and result.bad_frames.is_empty()
   claim every frame: Frame { result.queued(frame) == Int(range.has(frame)) }
   claim every frame: Frame { result.held(frame) is none }
+  claim result.backlog.frames().size == range.size()
 
   var waiting = Backlog()
   waiting.add(range.frames())
@@ -43,6 +44,7 @@ pub fn Shot.is_finished(self) -> Bool {
 pub fn Shot.revise(edit self) {
   claim @revision == old @revision + 1 and @range == old @range and @bad_frames.is_empty()
   claim every frame: Frame { @queued(frame) == Int(@range.has(frame)) }
+  claim @backlog.frames().size == @range.size()
   claim identical(@pictures, old @pictures)
 
   @revision += 1
@@ -79,9 +81,10 @@ pub fn Shot.extend(edit self, range: Range) {
     }
   }
 
+  claim @backlog.frames().size == (old @backlog).frames().size + range.size() - (old @range).size()
   claim identical(self, Shot { ..old self, range, backlog: @backlog })
 
-  added = range.frames().filter(frame => not @range.has(frame))
+  added = range.frames_outside(@range)
   @range = range
   @backlog.add(added)
 }
