@@ -100,3 +100,54 @@ test "the older queue tries a failing batch three times, whole" {
   expect run_out(edit queue, edit pool) == [[1, 2, 3], [4, 5], [1, 2, 3], [1, 2, 3]]
   expect not queue.is_finished("fort")
 }
+
+test "the older queue doesn't count frames that were trimmed off or are done as waiting" {
+  var queue = queue_of_five()
+  queue.trim("fort", 2, 4)
+  expect queue.waiting("fort") == 3
+  expect queue.complete(three_frames(), :rendered) == [2, 3]
+  expect queue.waiting("fort") == 1
+}
+
+test "the older queue tries dropped frames again after a revision" {
+  var pool = one_worker(), queue = queue_of_five()
+  pool.break_frames("fort", 1, [2])
+  _ = run_out(edit queue, edit pool)
+  expect queue.waiting("fort") == 0
+  queue.revise("fort")
+  expect queue.waiting("fort") == 5
+  expect run_out(edit queue, edit pool) == [[1, 2, 3], [4, 5]]
+  expect queue.is_finished("fort")
+}
+
+test "the older queue gives dropped frames three more tries after an extension, but not a trim" {
+  var pool = one_worker(), queue = queue_of_five()
+  pool.break_frames("fort", 1, [2])
+  _ = run_out(edit queue, edit pool)
+  queue.trim("fort", 1, 4)
+  expect run_out(edit queue, edit pool).is_empty()
+  queue.extend("fort", 1, 6)
+  expect run_out(edit queue, edit pool) == [[1, 2, 3], [4, 5, 6], [1, 2, 3], [1, 2, 3]]
+}
+
+test "the older queue puts a lost batch last, and never gives up on it" {
+  var pool = one_worker(), queue = queue_of_five()
+  for _ in 0..7 {
+    queue.dispatch(edit pool)
+    lost = pool.leave("blade") else panic("the worker was given a batch")
+    expect queue.complete(lost.batch, lost.outcome).is_empty() and queue.waiting("fort") == 5
+    pool.join("blade", 10)
+  }
+
+  expect run_out(edit queue, edit pool) == [[4, 5], [1, 2, 3]]
+}
+
+test "the older queue takes shots in the order of first submission, and keeps them apart" {
+  var pool = one_worker(), queue = queue_of_five()
+  queue.submit("diya", 1, 2)
+  queue.revise("fort")
+  pool.break_frames("fort", 1, [1])
+  expect queue.complete(three_frames(2), :rendered) == [1, 2, 3]
+  expect queue.waiting("diya") == 2 and not queue.is_finished("diya")
+  expect run_out(edit queue, edit pool) == [[4, 5], [1, 2]]
+}
