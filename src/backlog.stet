@@ -9,10 +9,10 @@ pub type BatchSize = Int where it >= 1
 pub type Kind = preview | retry | regular
 
 pub type Backlog {
-  previews: Deque<Frame>,
+  pub readonly previews: Deque<Frame>,
   // Each of these stays a batch of its own, or the halves of a failed one would be joined again.
-  retries: List<List<Frame>>,
-  regular: Deque<Frame>,
+  pub readonly retries: List<List<Frame>>,
+  pub readonly regular: Deque<Frame>,
 }
   claim every batch in @retries { batch.size > 0 }
 
@@ -63,6 +63,7 @@ pub fn Backlog.add(edit self, frames: [Frame]) {
   }
 
   claim @frames().size == (old self).frames().size + frames.size
+  claim @retries == old @retries
 
   for position, next in frames {
     invariant every frame: Frame {
@@ -83,7 +84,17 @@ pub fn Backlog.retry(edit self, frames: [Frame]) {
     @times(frame) == (old self).times(frame) + times_in(frames, frame)
   }
 
+  claim @retries == if frames.is_empty() { old @retries } else { old @retries + [frames] }
+
   if not frames.is_empty() { @retries.push(copy frames) }
+}
+
+// All that has changed is that there are more retries, none of which has over `most` frames.
+pub spec fn Backlog.adds_retries(self, before: Backlog, most: Int) -> Bool {
+  before.retries.is_prefix_of(@retries)
+    and every at in before.retries.size..@retries.size { @retries[at].size <= most }
+    and @previews.items() == before.previews.items()
+    and @regular.items() == before.regular.items()
 }
 
 // Queues the frames again as two batches, to narrow down which of them is bad.
@@ -91,6 +102,8 @@ pub fn Backlog.split(edit self, frames: [Frame]) {
   claim every frame: Frame {
     @times(frame) == (old self).times(frame) + times_in(frames, frame)
   }
+
+  claim @adds_retries(old self, most: (frames.size + 1) / 2)
 
   middle = frames.size / 2
   @retry(frames[middle..])
@@ -101,6 +114,10 @@ pub fn Backlog.trim(edit self, range: Range) {
   claim every frame: Frame {
     @times(frame) == if range.has(frame) { (old self).times(frame) } else { 0 }
   }
+
+  claim @retries == (old @retries)
+    .map(batch => batch.filter(it => range.has(it)))
+    .filter(batch => batch.size > 0)
 
   @previews.retain(frame => range.has(frame))
   @regular.retain(frame => range.has(frame))
@@ -124,6 +141,13 @@ pub fn Backlog.next_batch(edit self, size: BatchSize) -> List<Frame> {
   claim result.is_empty() == ((old self).next_kind() is none)
   claim every frame: Frame {
     @times(frame) + times_in(result, frame) == (old self).times(frame)
+  }
+
+  // A retry goes out as it was queued, and is never joined to another.
+  claim if (old self).next_kind() == :retry {
+    @retries + [result] == old @retries
+  } else {
+    @retries == old @retries and result.size <= size
   }
 
   kind = @next_kind() else return []

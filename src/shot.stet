@@ -153,6 +153,9 @@ pub fn Shot.isolate(edit self, revision: Revision, batch: [Frame]) {
         + if batch.size > 1 { @times_wanted(revision, batch, frame) } else { 0 }
   }
 
+  // A failed batch never comes back whole, so it can't go on failing for ever.
+  claim @backlog.adds_retries(old @backlog, most: batch.size - 1)
+  claim @backlog.adds_retries(old @backlog, most: (batch.size + 1) / 2)
   claim identical(self, Shot { ..old self, backlog: @backlog, bad_frames: @bad_frames })
 
   if revision != @revision { return }
@@ -171,6 +174,7 @@ pub fn Shot.requeue(edit self, revision: Revision, batch: [Frame]) {
     @queued(frame) == (old self).queued(frame) + @times_wanted(revision, batch, frame)
   }
 
+  claim @backlog.adds_retries(old @backlog, most: batch.size)
   claim identical(self, Shot { ..old self, backlog: @backlog })
 
   if revision == @revision { @backlog.retry(@range.select(batch)) }
