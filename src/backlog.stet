@@ -52,6 +52,13 @@ pub fn Backlog.frame_count(self) -> Int {
   @previews.size + @retries.sum(batch => batch.size) + @regular.size
 }
 
+// The waiting previews include the first of these frames, the last, and those at each quarter.
+pub spec fn Backlog.previews_across(self, frames: [Frame]) -> Bool {
+  frames.is_empty() or every quarter in 0..=4 {
+    @previews.items().has(frames[quarter * (frames.size - 1) / 4])
+  }
+}
+
 // A preview has the first frame, the last, and others evenly spaced between them.
 fn is_previewed(position: Size, frame_count: Size) -> Bool {
   preview_frames.any_below(step => position == step * (frame_count - 1) / (preview_frames - 1))
@@ -65,7 +72,24 @@ pub fn Backlog.add(edit self, frames: [Frame]) {
   claim @frames().size == (old self).frames().size + frames.size
   claim @retries == old @retries
 
+  // A few scattered frames are previewed, after any that were already waiting for that.
+  claim @previews_across(frames) and @previews.size <= old @previews.size + 5
+  claim (old @previews.items()).is_prefix_of(@previews.items())
+
   for position, next in frames {
+    spec span = frames.size - 1
+
+    invariant every quarter in 0..=4 {
+      if 0 <= quarter * span / 4 < position { @previews.items().has(frames[quarter * span / 4]) }
+    }
+
+    invariant @previews.size
+      <= old @previews.size
+        + Int(0 < position)
+        + Int(span / 4 < position)
+        + Int(span / 2 < position)
+        + Int(3 * span / 4 < position)
+        + Int(span < position)
     invariant every frame: Frame {
       @times(frame) == (old self).times(frame) + times_in(frames[..position], frame)
     }
@@ -130,6 +154,10 @@ pub fn Backlog.next_kind(self) -> Kind? {
     every frame: Frame { @times(frame) == 0 }
   }
 
+  claim (result == :preview) == (@previews.size > 0)
+  claim (result == :retry) == (@previews.size == 0 and @retries.size > 0)
+  claim (result is none) == @frames().is_empty()
+
   if not @previews.is_empty() { return :preview }
   if not @retries.is_empty() { return :retry }
   if not @regular.is_empty() { return :regular }
@@ -142,6 +170,9 @@ pub fn Backlog.next_batch(edit self, size: BatchSize) -> List<Frame> {
   claim every frame: Frame {
     @times(frame) + times_in(result, frame) == (old self).times(frame)
   }
+
+  // Nothing else starts while a preview is waiting.
+  claim if old @previews.size > 0 { result + @previews.items() == old @previews.items() }
 
   // A retry goes out as it was queued, and is never joined to another.
   claim if (old self).next_kind() == :retry {

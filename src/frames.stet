@@ -50,7 +50,7 @@ pub fn Range.frames_outside(self, inner: Range) -> List<Frame> {
     times_in(result, frame) == Int(@has(frame) and not inner.has(frame))
   }
 
-  claim result.size == @size() - inner.size()
+  claim result.size == @size() - inner.size() and result.is_sorted()
 
   var frames = List<Frame>()
   for next in @first..inner.first { frames.push(next) }

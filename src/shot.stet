@@ -23,11 +23,19 @@ pub type Shot {
 spec fn Shot.queued(self, frame: Frame) -> Int { @backlog.times(frame) }
 spec fn Shot.held(self, frame: Frame) -> Revision? { @pictures.revisions.get(frame) }
 
+// The waiting previews include both ends of the range, and the frames at each quarter of it.
+spec fn Shot.has_scattered_preview(self) -> Bool {
+  every quarter in 0..=4 {
+    @backlog.previews.items().has(@range.first + quarter * (@range.last - @range.first) / 4)
+  }
+}
+
 pub fn Shot.new(range: Range) -> Shot {
   claim result.revision == 1 and result.range == range and result.bad_frames.is_empty()
   claim every frame: Frame { result.queued(frame) == Int(range.has(frame)) }
   claim every frame: Frame { result.held(frame) is none }
   claim result.backlog.frames().size == range.size()
+  claim result.has_scattered_preview() and result.backlog.previews.size <= 5
 
   var waiting = Backlog()
   waiting.add(range.frames())
@@ -45,6 +53,7 @@ pub fn Shot.revise(edit self) {
   claim @revision == old @revision + 1 and @range == old @range and @bad_frames.is_empty()
   claim every frame: Frame { @queued(frame) == Int(@range.has(frame)) }
   claim @backlog.frames().size == @range.size()
+  claim @has_scattered_preview() and @backlog.previews.size <= 5
   claim identical(@pictures, old @pictures)
 
   @revision += 1
@@ -82,6 +91,7 @@ pub fn Shot.extend(edit self, range: Range) {
   }
 
   claim @backlog.frames().size == (old @backlog).frames().size + range.size() - (old @range).size()
+  claim @backlog.previews_across(range.frames_outside(old @range))
   claim identical(self, Shot { ..old self, range, backlog: @backlog })
 
   added = range.frames_outside(@range)
@@ -92,6 +102,10 @@ pub fn Shot.extend(edit self, range: Range) {
 pub fn Shot.next_batch(edit self, size: BatchSize) -> List<Frame> {
   claim every frame: Frame {
     @queued(frame) + times_in(result, frame) == (old self).queued(frame)
+  }
+
+  claim if old @backlog.previews.size > 0 {
+    result.size > 0 and result + @backlog.previews.items() == old @backlog.previews.items()
   }
 
   claim identical(self, Shot { ..old self, backlog: @backlog })
