@@ -26,6 +26,8 @@ Rules 1 to 6 are about the new tracker. The older queue breaks them, which is wh
   then failed and lost batches, and then the rest.
 - A revision is previewed again, and so are an extension's added frames. A preview is made of real
   renders, which count toward finishing.
+- If a trim cuts off a preview frame that's still waiting, the preview is chosen again from the frames
+  that are waiting for their first try. Once the whole preview has started, a trim doesn't make another.
 - A batch stops at its first bad frame and delivers nothing. The frames up to and including that one
   are wasted renders. A lost batch wastes the whole frames that its worker got through.
 - A frame that has failed alone isn't tried again until the next revision, unless it's trimmed off

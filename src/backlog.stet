@@ -143,10 +143,34 @@ pub fn Backlog.trim(edit self, range: Range) {
     .map(batch => batch.filter(it => range.has(it)))
     .filter(batch => batch.size > 0)
 
+  // A trim never leaves what's left of a shot without the preview that it was waiting for.
+  claim if every frame in old @previews.items() { range.has(frame) } {
+    @previews.items() == old @previews.items()
+  } else {
+    @previews_across((old self).untried().filter(it => range.has(it)).sorted())
+      and @previews.size <= 5
+  }
+
+  cuts_preview = @previews.any(frame => not range.has(frame))
   @previews.retain(frame => range.has(frame))
   @regular.retain(frame => range.has(frame))
   retries = replace(edit @retries, [])
   for batch in retries { @retry(range.select(batch)) }
+
+  if cuts_preview { @choose_preview_again() }
+}
+
+spec fn Backlog.untried(self) -> [Frame] { @previews.items() + @regular.items() }
+
+fn Backlog.choose_preview_again(edit self) {
+  claim every frame: Frame { @times(frame) == (old self).times(frame) }
+  claim @retries == old @retries
+  claim @previews_across((old self).untried().sorted()) and @previews.size <= 5
+
+  frames = (@previews.map(frame => frame) + @regular.map(frame => frame)).sorted()
+  @previews.clear()
+  @regular.clear()
+  @add(frames)
 }
 
 pub fn Backlog.next_kind(self) -> Kind? {

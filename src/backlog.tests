@@ -42,7 +42,28 @@ test "a trim reaches every kind of batch, and leaves no empty one" {
   var backlog = backlog_of(Range { first: 1, last: 9 })
   backlog.split([10, 11, 12, 13])
   backlog.trim(Range { first: 5, last: 10 })
-  expect backlog.drain(8) == [[5, 7, 9], [10], [6, 8]]
+  expect backlog.drain(8) == [[5, 6, 7, 8, 9], [10]]
+}
+
+test "a trim that cuts off the whole preview has what's left previewed" {
+  var backlog = backlog_of(Range { first: 1, last: 41 })
+  backlog.trim(Range { first: 2, last: 10 })
+  expect backlog.drain(8) == [[2, 4, 6, 8, 10], [3, 5, 7, 9]]
+}
+
+test "a new preview spans frames that were added at the front, and goes before the retries" {
+  var backlog = backlog_of(Range { first: 7, last: 9 })
+  backlog.add([0, 1, 2, 3, 4, 5, 6])
+  backlog.split([10, 11, 12, 13])
+  backlog.trim(Range { first: 1, last: 10 })
+  expect backlog.drain(8) == [[1, 3, 5, 7, 9], [10], [2, 4, 6, 8]]
+}
+
+test "a trim after the preview has started doesn't make another" {
+  var backlog = backlog_of(Range { first: 1, last: 41 })
+  expect backlog.next_batch(8) == [1, 11, 21, 31, 41]
+  backlog.trim(Range { first: 2, last: 10 })
+  expect backlog.drain(8) == [[2, 3, 4, 5, 6, 7, 8, 9], [10]]
 }
 
 test "frames of every kind count as waiting" {
