@@ -20,8 +20,8 @@ pub type Shot {
     }
   }
 
-spec fn Shot.queued(self, frame: Frame) -> Int { @backlog.times(frame) }
-spec fn Shot.held(self, frame: Frame) -> Revision? { @pictures.revisions.get(frame) }
+pub spec fn Shot.queued(self, frame: Frame) -> Int { @backlog.times(frame) }
+pub spec fn Shot.held(self, frame: Frame) -> Revision? { @pictures.revisions.get(frame) }
 
 // The waiting previews include both ends of the range, and the frames at each quarter of it.
 spec fn Shot.has_scattered_preview(self) -> Bool {

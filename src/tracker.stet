@@ -8,11 +8,34 @@ import ./shot { Shot }
 
 pub type Tracker { batch_size: BatchSize, shots: Map<Text, Shot> }
 
-pub fn Tracker.new(batch_size: BatchSize) -> Tracker { Tracker { batch_size, shots: Map() } }
+pub fn Tracker.new(batch_size: BatchSize) -> Tracker {
+  claim result.batch_size == batch_size and result.shots.is_empty()
+
+  Tracker { batch_size, shots: Map() }
+}
+
+spec fn Tracker.changes_only(self, before: Tracker, name: Str) -> Bool {
+  @batch_size == before.batch_size and every other: Text {
+    other == name or identical(@shots.get(other), before.shots.get(other))
+  }
+}
 
 pub Tracker is Scheduler {
   // A change's bad frames are for the simulated workers alone. The tracker has to find them.
   fn apply(edit self, name: Str, change: Change) {
+    claim @changes_only(old self, name) and @shots.has(name)
+    claim identical(@shots.get(name), changed((old @shots).get(name), change))
+
+    // An extension queues exactly the added frames.
+    claim if change is :extend(range) and (old @shots).get(name) is some(before) {
+      @shots[name].backlog.frames().size
+          == before.backlog.frames().size + range.size() - before.range.size()
+        and every frame: Frame {
+          @shots[name].queued(frame)
+            == before.queued(frame) + Int(range.has(frame) and not before.range.has(frame))
+        }
+    }
+
     match change {
       :submit(range, _) => @shots[name] = Shot(range)
       :revise(_) => @shots[name].revise()
@@ -36,6 +59,16 @@ pub Tracker is Scheduler {
   }
 
   fn settle(edit self, batch: Batch, outcome: Outcome) -> List<Frame> {
+    claim @changes_only(old self, batch.shot)
+    claim identical((@shots[batch.shot], result), settled((old @shots)[batch.shot], batch, outcome))
+
+    // A late result never replaces a newer one.
+    claim every frame: Frame {
+      if (old @shots)[batch.shot].held(frame) is some(held) and held >= batch.revision {
+        @shots[batch.shot].held(frame) == held and not result.has(frame)
+      }
+    }
+
     edit shot = @shots[batch.shot]
     match outcome {
       :rendered => return shot.accept(batch.revision, batch.frames)
@@ -46,7 +79,51 @@ pub Tracker is Scheduler {
     []
   }
 
-  fn frames_waiting(self, name: Str) -> Int { @shots[name].backlog.frame_count() }
-  fn calls_finished(self, name: Str) -> Bool { @shots[name].is_finished() }
-  fn bad_frames(self, name: Str) -> List<Frame> { @shots[name].bad_frames.keys().sorted() }
+  fn frames_waiting(self, name: Str) -> Int {
+    claim result == @shots[name].backlog.frames().size
+
+    @shots[name].backlog.frame_count()
+  }
+
+  fn calls_finished(self, name: Str) -> Bool {
+    claim @shots.get(name) is some(shot)
+      and result
+        == every frame in shot.range.first..=shot.range.last { shot.held(frame) == shot.revision }
+
+    @shots[name].is_finished()
+  }
+
+  fn bad_frames(self, name: Str) -> List<Frame> {
+    claim every frame: Frame { result.has(frame) == @shots[name].bad_frames.has(frame) }
+    claim result.is_sorted()
+
+    @shots[name].bad_frames.keys().sorted()
+  }
+}
+
+// What a change and a result do to a shot by itself. Only the claims above use these two, to carry
+// all that's proved of a Shot over to the tracker, so don't call them from the code that they
+// check.
+fn changed(before: Shot?, change: Change) -> Shot? {
+  if change is :submit(range, _) { return Shot(range) }
+  var shot = copy try before
+  match change {
+    :submit(_, _) => {}
+    :revise(_) => shot.revise()
+    :trim(range) => shot.trim(range)
+    :extend(range) => shot.extend(range)
+  }
+
+  shot
+}
+
+fn settled(before: Shot, batch: Batch, outcome: Outcome) -> (Shot, List<Frame>) {
+  var shot = copy before, stored = List<Frame>()
+  match outcome {
+    :rendered => stored = shot.accept(batch.revision, batch.frames)
+    :failed => shot.isolate(batch.revision, batch.frames)
+    :lost => shot.requeue(batch.revision, batch.frames)
+  }
+
+  (shot, stored)
 }
