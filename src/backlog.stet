@@ -188,6 +188,23 @@ pub fn Backlog.next_kind(self) -> Kind? {
   none
 }
 
+// The position of the most urgent kind that's waiting, which is past the last if none is.
+pub spec fn Backlog.stage(self) -> Int {
+  if @previews.size > 0 {
+    0
+  } else if @retries.size > 0 {
+    1
+  } else if @regular.size > 0 {
+    2
+  } else {
+    3
+  }
+}
+
+pub spec fn Backlog.differs_only_in_previews(self, other: Backlog) -> Bool {
+  @retries == other.retries and @regular.items() == other.regular.items()
+}
+
 // Removes the most urgent batch. It's empty only if nothing is waiting.
 pub fn Backlog.next_batch(edit self, size: BatchSize) -> List<Frame> {
   claim result.is_empty() == ((old self).next_kind() is none)
@@ -196,7 +213,11 @@ pub fn Backlog.next_batch(edit self, size: BatchSize) -> List<Frame> {
   }
 
   // Nothing else starts while a preview is waiting.
-  claim if old @previews.size > 0 { result + @previews.items() == old @previews.items() }
+  claim if old @previews.size > 0 {
+    result + @previews.items() == old @previews.items() and @differs_only_in_previews(old self)
+  }
+
+  claim @stage() >= (old self).stage()
 
   // A retry goes out as it was queued, and is never joined to another.
   claim if (old self).next_kind() == :retry {

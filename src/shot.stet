@@ -23,6 +23,13 @@ pub type Shot {
 pub spec fn Shot.queued(self, frame: Frame) -> Int { @backlog.times(frame) }
 pub spec fn Shot.held(self, frame: Frame) -> Revision? { @pictures.revisions.get(frame) }
 
+pub spec fn Shot.differs_only_in_backlog(self, other: Shot) -> Bool {
+  @revision == other.revision
+    and @range == other.range
+    and identical(@pictures, other.pictures)
+    and identical(@bad_frames, other.bad_frames)
+}
+
 // The waiting previews include both ends of the range, and the frames at each quarter of it.
 spec fn Shot.has_scattered_preview(self) -> Bool {
   every quarter in 0..=4 {
@@ -105,9 +112,12 @@ pub fn Shot.next_batch(edit self, size: BatchSize) -> List<Frame> {
   }
 
   claim if old @backlog.previews.size > 0 {
-    result.size > 0 and result + @backlog.previews.items() == old @backlog.previews.items()
+    result.size > 0
+      and result + @backlog.previews.items() == old @backlog.previews.items()
+      and @backlog.differs_only_in_previews(old @backlog)
   }
 
+  claim @backlog.stage() >= (old @backlog).stage()
   claim identical(self, Shot { ..old self, backlog: @backlog })
 
   @backlog.next_batch(size)

@@ -1,7 +1,7 @@
 // The new batching and completion, for all of a night's shots. The workers are still the Go pool's.
 import ./backlog { BatchSize, Kind }
-import ./farm { Batch, Outcome, Pool }
-import ./frames { Frame }
+import ./farm { Batch, Farm, Outcome, Pool }
+import ./frames { Frame, times_in }
 import ./night { Change }
 import ./scheduler { Scheduler }
 import ./shot { Shot }
@@ -17,6 +17,32 @@ pub fn Tracker.new(batch_size: BatchSize) -> Tracker {
 spec fn Tracker.changes_only(self, before: Tracker, name: Str) -> Bool {
   @batch_size == before.batch_size and every other: Text {
     other == name or identical(@shots.get(other), before.shots.get(other))
+  }
+}
+
+// How many times a worker has been given the frame.
+spec fn times_started(name: Str, frame: Frame) -> Int {
+  Pool.start.calls.sum(call => if call.args.batch.shot == name {
+    times_in(call.args.batch.frames, frame)
+  } else {
+    0
+  })
+}
+
+// The frames that have left the backlogs are exactly those that workers were given.
+spec fn Tracker.has_only_started(self, before: Tracker) -> Bool {
+  @shots.keys() == before.shots.keys()
+    and @batch_size == before.batch_size
+    and every name, was in before.shots {
+      @shots.get(name) is some(shot) and shot.differs_only_in_backlog(was) and every frame: Frame {
+        shot.queued(frame) + times_started(name, frame) == was.queued(frame)
+      }
+    }
+}
+
+spec fn Tracker.differs_only_in_previews(self, before: Tracker) -> Bool {
+  every name, was in before.shots {
+    @shots.get(name) is some(shot) and shot.backlog.differs_only_in_previews(was.backlog)
   }
 }
 
@@ -47,14 +73,23 @@ pub Tracker is Scheduler {
   // Every shot's preview goes ahead of any shot's other work. Within a kind, shots go in the order
   // that they were submitted, as in the older queue.
   fn fill(edit self, edit pool: Pool) {
+    claim before Pool.start(_, batch) {
+      (old @shots).get(batch.shot) is some(shot) and batch.revision == shot.revision
+    }
+
+    claim @has_only_started(old self)
+
+    // While any shot's preview is left waiting, nothing else has been started.
+    claim if any _, shot in @shots { shot.backlog.previews.size > 0 } {
+      @differs_only_in_previews(old self)
+    }
+
+    // No worker is left idle while a frame is waiting.
+    claim last Pool.has_idle_worker returned false
+      or every _, shot in @shots { shot.backlog.next_kind() is none }
+
     for kind in Kind.all {
-      for name, edit shot in @shots {
-        while shot.backlog.next_kind() == kind {
-          if not pool.has_idle_worker() { return }
-          frames = shot.next_batch(@batch_size)
-          pool.start(Batch { shot: name, revision: shot.revision, frames })
-        }
-      }
+      if not @start_all(kind, edit pool) { return }
     }
   }
 
@@ -99,6 +134,55 @@ pub Tracker is Scheduler {
 
     @shots[name].bad_frames.keys().sorted()
   }
+}
+
+// Starts every shot's batches of one kind. Returns false if it runs out of workers.
+fn Tracker.start_all(edit self, kind: Kind, edit pool: Pool) -> Bool {
+  // No shot has anything more urgent.
+  proved require every _, shot in @shots { shot.backlog.stage() >= Int(kind) }
+
+  claim @has_only_started(old self)
+  claim if kind == :preview { @differs_only_in_previews(old self) }
+  claim every _, shot in @shots { shot.backlog.stage() >= Int(kind) + Int(result) }
+  claim result or last Pool.has_idle_worker returned false
+
+  for name, edit shot in @shots {
+    invariant @has_only_started(old self)
+    invariant if kind == :preview { @differs_only_in_previews(old self) }
+    invariant every other, it in @shots {
+      it.backlog.stage() >= Int(kind) + Int(not _rest.has(other))
+    }
+
+    if not start_batches(name, edit shot, kind, @batch_size, edit pool) { return false }
+  }
+
+  true
+}
+
+// The same, for one shot.
+fn start_batches(name: Str, edit shot: Shot, kind: Kind, size: BatchSize, edit pool: Pool) -> Bool {
+  claim before Shot.next_batch(from, _) { from.backlog.stage() == Int(kind) }
+  claim shot.differs_only_in_backlog(old shot)
+  claim every other: Text, frame: Frame {
+    times_started(other, frame)
+      == if other == name { (old shot).queued(frame) - shot.queued(frame) } else { 0 }
+  }
+
+  claim if kind == :preview { shot.backlog.differs_only_in_previews(old shot.backlog) }
+  claim shot.backlog.stage() >= (old shot).backlog.stage()
+  claim if result {
+    shot.backlog.stage() != Int(kind)
+  } else {
+    last Pool.has_idle_worker returned false
+  }
+
+  while shot.backlog.next_kind() == kind {
+    if not pool.has_idle_worker() { return false }
+    frames = shot.next_batch(size)
+    pool.start(Batch { shot: name, revision: shot.revision, frames })
+  }
+
+  true
 }
 
 // What a change and a result do to a shot by itself. Only the claims above use these two, to carry
