@@ -20,8 +20,28 @@ pub type Shot {
     }
   }
 
+  // No frame is forgotten. One can only go missing by being given to a worker, and `Tracker.settle`
+  // claims that it's accounted for again when its batch ends.
+  claim every method except [next_batch] {
+    every frame in @range.first..=@range.last {
+      @accounts_for(frame) or (@revision == old @revision and (old self).awaits(frame))
+    }
+  }
+
+  // No picture is from a revision that's still to come, which would later pass for a current one.
+  claim every frame: Frame {
+    if @pictures.revisions.get(frame) is some(held) { held <= @revision }
+  }
+
 pub spec fn Shot.queued(self, frame: Frame) -> Int { @backlog.times(frame) }
 pub spec fn Shot.held(self, frame: Frame) -> Revision? { @pictures.revisions.get(frame) }
+
+// The frame is waiting, rendered from the current revision, or named as bad.
+pub spec fn Shot.accounts_for(self, frame: Frame) -> Bool {
+  @queued(frame) > 0 or @held(frame) == @revision or @bad_frames.has(frame)
+}
+
+spec fn Shot.awaits(self, frame: Frame) -> Bool { @range.has(frame) and not @accounts_for(frame) }
 
 pub spec fn Shot.differs_only_in_backlog(self, other: Shot) -> Bool {
   @revision == other.revision
@@ -62,6 +82,7 @@ pub fn Shot.revise(edit self) {
   claim @backlog.frames().size == @range.size()
   claim @has_scattered_preview() and @backlog.previews.size <= 5
   claim identical(@pictures, old @pictures)
+  claim not @is_finished()
 
   @revision += 1
   @bad_frames.clear()

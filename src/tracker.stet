@@ -104,6 +104,13 @@ pub Tracker is Scheduler {
       }
     }
 
+    // However a batch ends, none of its frames is forgotten.
+    claim if @shots.get(batch.shot) is some(after) and after.revision == batch.revision {
+      every frame in batch.frames {
+        if after.range.has(frame) { after.accounts_for(frame) }
+      }
+    }
+
     edit shot = @shots[batch.shot]
     match outcome {
       :rendered => return shot.accept(batch.revision, batch.frames)
