@@ -18,6 +18,11 @@ pub data Attempt {
   outcome: Outcome,
   renders: Size,  // How many frames the worker got through, counting one that crashed.
 }
+  where if outcome == :rendered {
+    renders == batch.frames.size
+  } else {
+    renders <= batch.frames.size
+  }
 
 // The simulated workers and their clock.
 pub foreign type Pool

@@ -24,8 +24,18 @@ pub type Ledger {
 }
   // Every render is counted once.
   claim @renders == @kept() + @waste.values().sum()
+  claim every frame in @current { @range.has(frame) }
+
+  // Renders only come from attempts, and one that's wasted stays wasted.
+  claim every method except [record, add_wasted, add_picture] { @renders == old @renders }
+  claim every method {
+    every reason: Waste { @wasted_by(reason) >= (old self).wasted_by(reason) }
+  }
 
 pub fn Ledger.new(range: Range) -> Ledger {
+  claim result.revision == 1 and result.range == range and result.renders == 0
+  claim result.waste.is_empty()
+
   Ledger { revision: 1, range, renders: 0, current: Set(), waste: Map() }
 }
 
@@ -34,15 +44,27 @@ pub fn Ledger.wasted(self) -> Int { @waste.values().sum() }
 pub fn Ledger.wasted_by(self, reason: Waste) -> Int { @waste.get(reason) else 0 }
 
 // How many frames have no picture from the current revision.
-pub fn Ledger.lacking(self) -> Int { @range.last - @range.first + 1 - @kept() }
+pub fn Ledger.lacking(self) -> Int {
+  claim result >= 0 and result + @kept() == @range.size()
+
+  proof pigeonhole_in_range(@current.keys(), frame => frame, @range.first, @range.last + 1)
+  @range.last - @range.first + 1 - @kept()
+}
 
 pub fn Ledger.revise(edit self) {
+  claim @revision == old @revision + 1 and @range == old @range and @kept() == 0
+
   @revision += 1
   @waste.get_or_insert(:superseded, 0) += @current.size
   @current.clear()
 }
 
 pub fn Ledger.set_range(edit self, range: Range) {
+  claim @revision == old @revision and @range == range
+  claim every frame: Frame {
+    @current.has(frame) == (range.has(frame) and (old @current).has(frame))
+  }
+
   before = @current.size
   @range = range
   @current.retain(frame => range.has(frame))
@@ -51,6 +73,19 @@ pub fn Ledger.set_range(edit self, range: Range) {
 
 // `stored` has the frames of the attempt whose pictures the scheduler chose to store.
 pub fn Ledger.record(edit self, attempt: Attempt, stored: Set<Frame>) {
+  claim @renders == old @renders + attempt.renders
+  claim @revision == old @revision and @range == old @range
+
+  // A frame in the range is kept if the last picture stored for it is from the current revision.
+  claim every frame in @range.first..=@range.last {
+    @current.has(frame)
+      == if attempt.outcome == :rendered and attempt.batch.frames.has(frame) and stored.has(frame) {
+        attempt.batch.revision == @revision
+      } else {
+        (old @current).has(frame)
+      }
+  }
+
   match attempt.outcome {
     :failed => @add_wasted(:failed, attempt.renders)
     :lost => @add_wasted(:lost, attempt.renders)

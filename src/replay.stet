@@ -24,8 +24,20 @@ type Replay<S: Scheduler> {
   effects: List<Effect> = [],
   attempts: List<Attempt> = [],
 }
+  claim every attempt in @attempts { @ledgers.has(attempt.batch.shot) }
+  claim every name, ledger in @ledgers { ledger.renders == renders_of(name, @attempts) }
+
+spec fn renders_of(shot: Str, attempts: [Attempt]) -> Int {
+  attempts.sum(attempt => if attempt.batch.shot == shot { attempt.renders } else { 0 })
+}
 
 pub fn run<S: Scheduler>(night: Night, take scheduler: S) -> Run {
+  // Every render that a worker made is in its own shot's ledger, once.
+  claim every attempt in result.attempts { result.shots.has(attempt.batch.shot) }
+  claim every name, shot in result.shots {
+    shot.ledger.renders == renders_of(name, result.attempts)
+  }
+
   var replay = Replay { scheduler, pool: Pool() }
   for event in night.events {
     replay.work_until(event.at)
@@ -40,6 +52,9 @@ pub fn run<S: Scheduler>(night: Night, take scheduler: S) -> Run {
 
   var shots = Map<Text, ShotResult>()
   for name, ledger in replay.ledgers {
+    invariant every key, shot in shots { identical(replay.ledgers.get(key), some(shot.ledger)) }
+    invariant every key, _ in replay.ledgers { _rest.has(key) or shots.has(key) }
+
     shots[name] = ShotResult {
       ledger,
       is_called_finished: replay.scheduler.calls_finished(name),
@@ -72,12 +87,17 @@ fn Replay.advance(edit self, to: Seconds) {
 }
 
 fn Replay.record(edit self, take attempt: Attempt) {
+  claim @attempts == old @attempts + [old attempt]
+
   stored = @scheduler.settle(attempt.batch, attempt.outcome)
   @ledgers[attempt.batch.shot].record(attempt, Set.of(stored))
   @attempts.push(attempt)
 }
 
 fn Replay.change(edit self, shot: Str, change: Change) {
+  // `night.parse` sees to this. A second submission would lose the shot's ledger.
+  require @ledgers.has(shot) != (change is :submit(_, _))
+
   before = if change is :submit(_, _) { 0 } else { @scheduler.frames_waiting(shot) }
   @scheduler.apply(shot, change)
   @effects.push(Effect { at: @now, shot, change, before, after: @scheduler.frames_waiting(shot) })
