@@ -42,6 +42,44 @@ test "a batch that's still running when the night ends isn't counted" {
   expect not fort.is_called_finished and fort.ledger.renders == 0
 }
 
+test "a shot is finished the moment its last frame arrives, though an older batch still runs" {
+  (end, is_finished) = each(("0:01:39", false), ("0:01:40", true))
+  (older, newer) = run_both("""
+    0:00 join slow 600
+    0:00 join fast 10
+    0:00 submit fort 1-4
+    0:01 revise fort
+    {end} end
+    """)
+  fort = each(older, newer).shots["fort"]
+  expect fort.is_called_finished == is_finished
+  expect fort.ledger.lacking() == if is_finished { 0 } else { 4 }
+}
+
+test "while a revision's frames are running, only the older queue takes a late result for them" {
+  (older, newer) = run_both("""
+    0:00 join fast 20
+    0:00 join slow 600
+    0:00 submit fort 1-4
+    0:01 revise fort
+    0:02 end
+    """)
+  expect older.shots["fort"].is_called_finished and not newer.shots["fort"].is_called_finished
+}
+
+test "a running frame that's trimmed off and put back is rendered once more" {
+  (_, newer) = run_both("""
+    0:00 join blade 100
+    0:00 submit fort 1-5
+    0:01 trim fort 1-1
+    0:01 extend fort 1-5
+    {each("", "0:02 leave blade")}
+    0:03 join spare 1
+    """)
+  expect newer.shots["fort"].is_called_finished
+  expect newer.shots["fort"].ledger.wasted_by(:repeated) == 4
+}
+
 // Two short shots that keep changing, while workers of different speeds come and go.
 fn busy_night(seed: u32) -> Text {
   var rng = random.new(seed), now = 0, has_visitor = false
@@ -93,8 +131,8 @@ fn wanted_of(events: Night, name: Str) -> Wanted {
   wanted
 }
 
-// The revisions of a frame that workers delivered since it was last out of the shot, in order.
-fn deliveries(events: Night, played: Run, name: Str, frame: Frame) -> List<Int> {
+// The attempts at a frame that ended since it was last out of the shot, in order.
+fn attempts_at(events: Night, played: Run, name: Str, frame: Frame) -> List<Attempt> {
   var since = 0, is_inside = false
   for event in events.events {
     :change(shot, :submit(range, _) | :trim(range) | :extend(range)) = event.action else continue
@@ -103,9 +141,15 @@ fn deliveries(events: Night, played: Run, name: Str, frame: Frame) -> List<Int> 
     is_inside = range.first <= frame <= range.last
   }
 
-  played.attempts
-    .filter(it => it.outcome == :rendered and it.ended > since)
-    .filter(it => it.batch.shot == name and it.batch.frames.has(frame))
+  played.attempts.filter(
+    it => it.ended > since and it.batch.shot == name and it.batch.frames.has(frame)
+  )
+}
+
+// The revisions that those attempts delivered.
+fn deliveries(events: Night, played: Run, name: Str, frame: Frame) -> List<Int> {
+  attempts_at(events, played, name, frame)
+    .filter(it => it.outcome == :rendered)
     .map(it => Int(it.batch.revision))
 }
 
@@ -152,5 +196,79 @@ test "on a busy night, the ledgers count every render that the workers made" (se
   for played in [older, newer] {
     expect played.shots.values().sum(it => it.ledger.kept() + it.ledger.wasted())
       == played.attempts.sum(it => it.renders)
+  }
+}
+
+test "on a busy night, each change's effect shows what it queued" (seed: u32) {
+  (older, newer) = run_both(busy_night(seed))
+  var lengths = Map<Text, Int>()
+  for index, effect in newer.effects {
+    in_older = older.effects[index]
+    was = lengths.get(effect.shot) else 0
+    if effect.change is :submit(range, _) | :trim(range) | :extend(range) {
+      lengths[effect.shot] = range.last - range.first + 1
+    }
+
+    length = lengths[effect.shot]
+    match effect.change {
+      :submit(_, _) | :revise(_) => expect effect.after == length and in_older.after == length
+      :trim(_) => expect effect.after <= effect.before and in_older.after <= in_older.before
+      :extend(_) => expect effect.after - effect.before == length - was and in_older.after == length
+    }
+  }
+}
+
+// Ends a busy night as one of its last batches ends, or a second sooner, when it's still running.
+fn end_early<S: Scheduler>(seed: u32, scheduler: fn() -> S) -> (Night, Run) {
+  text = busy_night(seed)
+  whole = run(parse(text), scheduler())
+  last_event = parse(text).events.last()?.at else panic("a busy night has events")
+  ends = whole.attempts.map(it => it.ended).filter(time => time > last_event)
+  var rng = random.new(Int(seed) + 1)
+  end = if rng.choice(ends) is some(time) { time - rng.below(2) } else { last_event }
+
+  events = parse("{text}{time_text(end)} end")
+  played = run(events, scheduler())
+  expect played.attempts == whole.attempts.filter(it => it.ended <= end)
+  (events, played)
+}
+
+test "while work is running, the new tracker calls finished just the shots that are" (
+  seed: u32,
+  batch_size: SmallBatch,
+) {
+  (events, played) = end_early(seed, () => Tracker(batch_size))
+  for name, shot in played.shots {
+    wanted = wanted_of(events, name)
+    lacking = wanted.range.frames()
+      .count(frame => not deliveries(events, played, name, frame).has(wanted.revision))
+    expect shot.is_called_finished == (lacking == 0) and shot.ledger.lacking() == lacking
+    expect shot.bad_frames.all(frame => wanted.bad_frames.has(frame))
+    expect shot.bad_frames == wanted.range.frames().filter(frame => {
+      attempts_at(events, played, name, frame).any(it => {
+        it.outcome == :failed and it.batch.revision == wanted.revision and it.batch.frames.size == 1
+      })
+    })
+  }
+}
+
+test "while work is running, the older queue goes by what has arrived since it started again" (
+  seed: u32,
+  batch_size: SmallBatch,
+) {
+  (events, played) = end_early(seed, () => Queue.open(batch_size))
+  for name, shot in played.shots {
+    wanted = wanted_of(events, name)
+    restart = events.events.last_where(event => {
+      event.action is :change(changed, change) and changed == name and change is not :trim(_)
+    }) else panic("the shot was submitted")
+
+    expect shot.is_called_finished == wanted.range.frames().all(frame => {
+      attempts_at(events, played, name, frame)
+        .any(it => it.outcome == :rendered and it.ended > restart.at)
+    })
+
+    expect shot.ledger.kept() == wanted.range.frames()
+      .count(frame => deliveries(events, played, name, frame).last() == wanted.revision)
   }
 }
