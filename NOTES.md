@@ -34,5 +34,8 @@ Rules 1 to 6 are about the new tracker. The older queue breaks them, which is wh
   and put back.
 - A render is kept if, when the report is taken, it's the stored picture of a frame in the shot's
   range, from the current revision. Batches that are still running aren't counted at all.
+- A late result is wasted as "revised before it arrived", even if its frame was trimmed off too.
+- The old queue puts a failed or lost batch last. A late failure counts toward its three tries, and a
+  lost batch doesn't. A revision or an extension gives dropped frames three more.
 - A trim or an extension to the same range is accepted. The old queue still starts again after such
   an extension.

@@ -24,10 +24,10 @@ test "batches go to workers in the order that they joined, and end by their spee
   expect pool.has_idle_worker() and pool.next_end() == 300
 }
 
-test "a batch stops at a bad frame, but only in the revision that has it" {
+test "a batch stops at its first bad frame, but only in the revision that has it" {
   var pool = Pool()
   pool.join("blade", 10)
-  pool.break_frames("fort", 1, [2])
+  pool.break_frames("fort", 1, [2, each(2, 3)])
   pool.start(three_frames(1))
   expect pool.advance(20) is [Attempt { outcome: :failed, renders: 2, .. }]
   pool.start(three_frames(2))
@@ -43,6 +43,15 @@ test "a worker that leaves loses its batch" {
   expect pool.leave("idle") is none
   expect pool.leave("busy") is some(Attempt { outcome: :lost, ended: 25, renders: 2, .. })
   expect not pool.has_idle_worker() and pool.next_end() is none
+}
+
+test "workers keep their order when one leaves, and one that comes back goes last" {
+  var pool = Pool()
+  for worker in ["a", "b", "c"] { pool.join(worker, 10) }
+  expect pool.leave("a") is none
+  pool.join("a", 10)
+  for revision in 1..=3 { pool.start(three_frames(revision)) }
+  expect pool.advance(30).map(it => "{it.worker} v{it.batch.revision}") == ["b v1", "c v2", "a v3"]
 }
 
 // Runs the queue until the workers have nothing to do, and returns the batches as they end.
@@ -150,4 +159,11 @@ test "the older queue takes shots in the order of first submission, and keeps th
   expect queue.complete(three_frames(2), :rendered) == [1, 2, 3]
   expect queue.waiting("diya") == 2 and not queue.is_finished("diya")
   expect run_out(edit queue, edit pool) == [[4, 5], [1, 2]]
+}
+
+test "the older queue counts a late failure against the current revision" {
+  var queue = queue_of_five()
+  for _ in 0..3 { queue.revise("fort") }
+  for revision in 1..=3 { _ = queue.complete(three_frames(revision), :failed) }
+  expect queue.waiting("fort") == 2
 }

@@ -43,3 +43,11 @@ test "repeated, failed and lost renders are told apart" {
   ledger.record(attempt(1, [1, 2], outcome), Set())
   expect ledger.renders == 5 and ledger.kept() == 3 and ledger.wasted_by(reason) == 2
 }
+
+test "a late result counts as late, even if its frame was trimmed off too" {
+  var ledger = Ledger(Range { first: 1, last: 2 })
+  ledger.revise()
+  ledger.set_range(Range { first: 1, last: 1 })
+  ledger.record(attempt(1, [2]), Set())
+  expect ledger.wasted() == 1 and ledger.wasted_by(:late) == 1
+}

@@ -69,3 +69,33 @@ test "--batches shows the preview and the splitting" with scenarios {
       == CommandResult { stdout: "{listing}\n\n{summary}" }
   })
 }
+
+test "--batches lists them by when they started, and not by when they ended" with scenarios {
+  input = "0:00 join slow 600\n0:00 submit fort 1-1\n0:01 join fast 1\n0:01 submit diya 1-1"
+  rows = """
+    0:00:00  0:10:00  slow    fort v1  rendered  1
+    0:01:00  0:01:01  fast    diya v1  rendered  1
+    """
+  with_tool(() => {
+    expect run_command("--batches", input: input).stdout.count(rows) == 2
+  })
+}
+
+test "every shot that only one side calls finished is named" with scenarios {
+  input = """
+    0:00 join a 90
+    0:00 join b 90
+    0:00 submit fort 1-1
+    0:00 submit diya 1-1
+    0:01 revise fort
+    0:01 revise diya
+    0:02 end
+    """
+  ending = """
+    Only the old queue calls finished: fort diya
+    Only the new tracker calls finished: (none)
+    """
+  with_tool(() => {
+    expect run_command("", input: input).stdout.ends_with("{ending}\n")
+  })
+}
