@@ -139,17 +139,7 @@ pub fn Backlog.trim(edit self, range: Range) {
     @times(frame) == if range.has(frame) { (old self).times(frame) } else { 0 }
   }
 
-  claim @retries == (old @retries)
-    .map(batch => batch.filter(it => range.has(it)))
-    .filter(batch => batch.size > 0)
-
-  // A trim never leaves what's left of a shot without the preview that it was waiting for.
-  claim if every frame in old @previews.items() { range.has(frame) } {
-    @previews.items() == old @previews.items()
-  } else {
-    @previews_across((old self).untried().filter(it => range.has(it)).sorted())
-      and @previews.size <= 5
-  }
+  claim @is_trim_of(old self, range)
 
   cuts_preview = @previews.any(frame => not range.has(frame))
   @previews.retain(frame => range.has(frame))
@@ -158,6 +148,19 @@ pub fn Backlog.trim(edit self, range: Range) {
   for batch in retries { @retry(range.select(batch)) }
 
   if cuts_preview { @choose_preview_again() }
+}
+
+// A trim never joins retries, or leaves the rest of a shot without a preview that it was waiting
+// for.
+pub spec fn Backlog.is_trim_of(self, before: Backlog, range: Range) -> Bool {
+  trimmed = before.retries.map(batch => batch.filter(it => range.has(it)))
+  @retries == trimmed.filter(batch => batch.size > 0)
+    and if every frame in before.previews.items() { range.has(frame) } {
+      @previews.items() == before.previews.items()
+    } else {
+      @previews_across(before.untried().filter(it => range.has(it)).sorted())
+        and @previews.size <= 5
+    }
 }
 
 spec fn Backlog.untried(self) -> [Frame] { @previews.items() + @regular.items() }

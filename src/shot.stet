@@ -100,6 +100,8 @@ pub fn Shot.trim(edit self, range: Range) {
       and @bad_frames.has(frame) == (old @bad_frames).has(frame)
   }
 
+  claim @backlog.is_trim_of(old @backlog, range)
+
   @backlog.trim(range)
   @pictures.trim(range)
   @bad_frames.retain(frame => range.has(frame))
@@ -120,6 +122,8 @@ pub fn Shot.extend(edit self, range: Range) {
 
   claim @backlog.frames().size == (old @backlog).frames().size + range.size() - (old @range).size()
   claim @backlog.previews_across(range.frames_outside(old @range))
+  claim (old @backlog.previews.items()).is_prefix_of(@backlog.previews.items())
+  claim @backlog.retries == old @backlog.retries
   claim identical(self, Shot { ..old self, range, backlog: @backlog })
 
   added = range.frames_outside(@range)
@@ -137,6 +141,13 @@ pub fn Shot.next_batch(edit self, size: BatchSize) -> List<Frame> {
       and result + @backlog.previews.items() == old @backlog.previews.items()
       and @backlog.differs_only_in_previews(old @backlog)
   }
+
+  claim old @backlog.retries
+    == if (old @backlog).next_kind() == :retry {
+      @backlog.retries + [result]
+    } else {
+      @backlog.retries
+    }
 
   claim @backlog.stage() >= (old @backlog).stage()
   claim identical(self, Shot { ..old self, backlog: @backlog })

@@ -1,6 +1,6 @@
 // The new batching and completion, for all of a night's shots. The workers are still the Go pool's.
 import ./backlog { BatchSize, Kind }
-import ./farm { Batch, Farm, Outcome, Pool }
+import ./farm { Batch, Outcome, Pool }
 import ./frames { Frame, times_in }
 import ./night { Change }
 import ./scheduler { Scheduler }
@@ -75,6 +75,10 @@ pub Tracker is Scheduler {
   fn fill(edit self, edit pool: Pool) {
     claim before Pool.start(_, batch) {
       (old @shots).get(batch.shot) is some(shot) and batch.revision == shot.revision
+    }
+
+    claim before Pool.start(_, batch) {
+      last Shot.next_batch returned frames and frames == batch.frames
     }
 
     claim @has_only_started(old self)
@@ -192,9 +196,8 @@ fn start_batches(name: Str, edit shot: Shot, kind: Kind, size: BatchSize, edit p
   true
 }
 
-// What a change and a result do to a shot by itself. Only the claims above use these two, to carry
-// all that's proved of a Shot over to the tracker, so don't call them from the code that they
-// check.
+// What a change and a result do to a shot by itself. These two carry all that's proved of a Shot
+// over to the tracker's claims. Don't call them from the code that they check.
 fn changed(before: Shot?, change: Change) -> Shot? {
   if change is :submit(range, _) { return Shot(range) }
   var shot = copy try before
