@@ -164,6 +164,8 @@ fn Tracker.start_all(edit self, kind: Kind, edit pool: Pool) -> Bool {
       it.backlog.stage() >= Int(kind) + Int(not _rest.has(other))
     }
 
+    // Most shots have nothing of this kind, and a large night spends much of its time passing them.
+    if shot.backlog.next_kind() != kind { continue }
     if not start_batches(name, edit shot, kind, @batch_size, edit pool) { return false }
   }
 
