@@ -3,7 +3,10 @@
 ## Open questions
 - **Should frames that were trimmed off and then put back be reused?** The spec says that an
   extension queues exactly the added frames, so here a trim discards their pictures, and they're
-  rendered again.
+  rendered again. That goes for frames that are still running too, so the new tracker renders those
+  twice. If their batch fails or is lost, they're queued twice, and count twice as waiting.
+- **Should the rest of a shot wait until its preview has arrived?** Here it only waits until the
+  preview has started, so that no worker is left idle. A slow worker's preview can arrive last.
 - **Is this how the real older queue behaves?** The spec only gives its workers and its flags. The
   rest was chosen here, and README.md lists it. The comparison depends on those choices.
 

@@ -46,21 +46,53 @@ A night of 500 workers, 2,000 shots and 480,000 frames takes about two seconds. 
 
 ## What's proved
 
-For one shot in the new tracker (src/shot.stet):
-- It's finished exactly when every frame in its current range comes from its current revision. A
-  frame gets a revision only from a result of that revision.
+For the new tracker that the command runs (src/tracker.stet, src/shot.stet and src/backlog.stet):
+- A change or a result reaches its own shot, and leaves the others alone. A batch goes out with its
+  shot's current revision, and its result is judged by the revision that it comes back with.
+- A shot is called finished exactly when every frame in its current range comes from its current
+  revision. A frame gets a revision only from a result of that revision.
 - A late result never replaces a newer one.
-- Extending it queues each added frame once, and leaves its other frames as they were. Revising it
-  leaves each of its frames queued once. Nothing outside its range is ever queued.
-- The frames of a failed or lost batch are queued again if they're still wanted, except that a frame
-  that failed alone is named as bad. No other frame is blamed.
+- Extending a shot queues each added frame once, and leaves its other frames as they were. Its count
+  of waiting frames, which includes retries, grows by the number added. Revising it leaves each of its
+  frames queued once. Nothing outside its range is ever queued.
+- No step forgets a frame. Each one is waiting, rendered or named as bad, until a worker is given it,
+  and is so again when that batch's end is reported. The tracker only stops starting batches when
+  nothing is waiting, or the pool says that no worker is idle.
+- The frames of a failed or lost batch are queued again if they're still in the range and the revision
+  is current, except that a frame that failed alone is named as bad. No other frame is blamed. A failed
+  batch comes back in batches of at most half its size, rounded up, which are never joined to others.
+- A new or revised shot's preview is its first frame, its last and those at each quarter. An
+  extension's added frames get such a preview, and so do the untried frames that are left when a trim
+  cuts into a waiting one. While any shot's preview is waiting, nothing else starts. Retries go next.
 
-In the accounts of a shot, on either side (src/ledger.stet), renders made equal those kept plus those
-wasted.
+For the accounts, on either side (src/ledger.stet and src/replay.stet):
+- A shot's renders made are the total of its recorded batches' renders, and equal those kept plus those
+  wasted. A wasted render stays wasted.
+- A frame counts as kept only if it's in the range, and the last picture stored for it is from the
+  current revision, going by the changes and stored pictures that the ledger is told of.
+
+Each proof is about one step, or for the totals one replay, and covers the calls that return. None
+shows that the program never panics, or that a night comes to an end. They stop at the calls to Go,
+and at the values that the report is printed from.
+
+## What's checked as it runs
+
+Values that come from Go are checked against their types, including that a batch's count of renders
+fits its frames. The program panics if a shot is submitted twice or is unknown, if a trim or an
+extension goes the wrong way, if a rendered batch is from a revision that's still to come, or if a
+scheduler discards a current picture that its shot lacks. A night with such an event is refused as
+it's read.
 
 ## What's only tested
 
-All of the Go code; reading a night; passing events and results to the right shot; the choice and
-order of previews; that halving ends with each bad frame alone and every good one rendered; which
-renders count as wasted, and why; and printing the report. Generated nights check both sides against
-what the workers delivered. Values that come from Go are checked against their types at run time.
+- All of the Go code, including that the pool reports each batch's end once, with its own revision.
+- Reading a night, and printing the report.
+- That the replay passes each event and result to the scheduler and the ledger, in order, and passes
+  on the scheduler's answers.
+- That the steps add up: given time and a worker, each bad frame ends up alone and is named, and every
+  good one is rendered.
+- The order of shots within one kind of batch, and that no batch is over `--batch-size`.
+- Which cause a wasted render is put down to.
+
+Generated nights check both sides against what the workers delivered, both once the workers are idle
+and at an `end` while batches are running.
