@@ -80,6 +80,40 @@ test "a running frame that's trimmed off and put back is rendered once more" {
   expect newer.shots["fort"].ledger.wasted_by(:repeated) == 4
 }
 
+test "a frame that's put back waits once, though its first batch is lost" {
+  (_, newer) = run_both("""
+    0:00 join blade 100
+    0:00 submit fort 1-5
+    0:01 trim fort 1-1
+    0:01 extend fort 1-5
+    0:02 leave blade
+    0:03 revise fort
+    """)
+  expect newer.effects.last()?.before == 5
+}
+
+test "a frame that's put back stops waiting when its first batch delivers it" {
+  (_, newer) = run_both("""
+    0:00 join blade 100
+    0:00 submit fort 1-5
+    0:01 trim fort 1-1
+    0:01 extend fort 1-5
+    """)
+  expect newer.shots["fort"].is_called_finished and newer.shots["fort"].ledger.renders == 5
+}
+
+test "a slow failure doesn't retry frames that have since been rendered or named as bad" {
+  (_, newer) = run_both("""
+    0:00 join slow 100
+    0:00 join fast 1
+    0:00 submit fort 1-5 bad 5
+    0:01 trim fort 1-1
+    0:01 extend fort 1-5
+    """)
+  expect newer.attempts.filter(it => it.started >= 500).map(it => it.batch.frames) == [[1]]
+  expect newer.shots["fort"].bad_frames == [5]
+}
+
 // Two short shots that keep changing, while workers of different speeds come and go.
 fn busy_night(seed: u32) -> Text {
   var rng = random.new(seed), now = 0, has_visitor = false
