@@ -28,6 +28,9 @@ pub type Shot {
     }
   }
 
+  // Nothing needless is queued: no frame waits twice, or once it's rendered or named as bad.
+  claim every frame: Frame { @queued(frame) <= Int(not @is_resolved(frame)) }
+
   // No picture is from a revision that's still to come, which would later pass for a current one.
   claim every frame: Frame {
     if @pictures.revisions.get(frame) is some(held) { held <= @revision }
@@ -35,6 +38,11 @@ pub type Shot {
 
 pub spec fn Shot.queued(self, frame: Frame) -> Int { @backlog.times(frame) }
 pub spec fn Shot.held(self, frame: Frame) -> Revision? { @pictures.revisions.get(frame) }
+
+// The frame is rendered from the current revision, or named as bad.
+spec fn Shot.is_resolved(self, frame: Frame) -> Bool {
+  @held(frame) == @revision or @bad_frames.has(frame)
+}
 
 // The frame is waiting, rendered from the current revision, or named as bad.
 pub spec fn Shot.accounts_for(self, frame: Frame) -> Bool {
