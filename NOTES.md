@@ -3,8 +3,9 @@
 ## Open questions
 - **Should frames that were trimmed off and then put back be reused?** The spec says that an
   extension queues exactly the added frames, so here a trim discards their pictures, and they're
-  rendered again. That goes for frames that are still running too, so the new tracker renders those
-  twice. If their batch fails or is lost, they're queued twice, and count twice as waiting.
+  rendered again. Frames that are still running are queued too, so a second worker may start them
+  before the first delivers. The alternative is to keep trimmed pictures and wait for running frames,
+  which wastes less, but then an extension can queue fewer frames than it adds.
 - **Should the rest of a shot wait until its preview has arrived?** Here it only waits until the
   preview has started, so that no worker is left idle. A slow worker's preview can arrive last.
 - **Is this how the real older queue behaves?** The spec only gives its workers and its flags. The
@@ -18,9 +19,10 @@
 4. No frame is forgotten: given time and a worker, each one is rendered or named as bad.
 5. A bad frame doesn't take good ones with it, and a good frame is never blamed.
 6. I get scattered frames from across my shot before the rest of it is started.
-7. Every render in the report is counted once, as kept or as wasted.
+7. No frame waits twice, or is started once it's rendered from my current revision or named as bad.
+8. Every render in the report is counted once, as kept or as wasted.
 
-Rules 1 to 6 are about the new tracker. The older queue breaks them, which is what the report shows.
+Rules 1 to 7 are about the new tracker. The older queue breaks them, which is what the report shows.
 
 ## Other rules
 - At one moment, batches end first, then the events apply in the file's order, and then batches start.
@@ -35,6 +37,8 @@ Rules 1 to 6 are about the new tracker. The older queue breaks them, which is wh
   are wasted renders. A lost batch wastes the whole frames that its worker got through.
 - A frame that has failed alone isn't tried again until the next revision, unless it's trimmed off
   and put back.
+- A running frame that's trimmed off and put back stops waiting if its first batch delivers it. If it's
+  running in two batches, the first of them to fail or be lost queues it again.
 - A render is kept if, when the report is taken, it's the stored picture of a frame in the shot's
   range, from the current revision. Batches that are still running aren't counted at all.
 - A late result is wasted as "revised before it arrived", even if its frame was trimmed off too.

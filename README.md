@@ -58,9 +58,11 @@ For the new tracker that the command runs (src/tracker.stet, src/shot.stet and s
 - No step forgets a frame. Each one is waiting, rendered or named as bad, until a worker is given it,
   and is so again when that batch's end is reported. The tracker only stops starting batches when
   nothing is waiting, or the pool says that no worker is idle.
-- The frames of a failed or lost batch are queued again if they're still in the range and the revision
-  is current, except that a frame that failed alone is named as bad. No other frame is blamed. A failed
-  batch comes back in batches of at most half its size, rounded up, which are never joined to others.
+- No frame waits twice, or while it has a picture from the current revision or is named as bad.
+- The frames of a failed or lost batch are queued again if the revision is current, and they're in the
+  range and not already waiting, rendered or named as bad. But a frame that failed alone is named as
+  bad, and no other is blamed. A failed batch comes back in batches of at most half its size, rounded
+  up, which are never joined to others.
 - A new or revised shot's preview is its first frame, its last and those at each quarter. An
   extension's added frames get such a preview, and so do the untried frames that are left when a trim
   cuts into a waiting one. While any shot's preview is waiting, nothing else starts. Retries go next.

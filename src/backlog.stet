@@ -134,6 +134,44 @@ pub fn Backlog.split(edit self, frames: [Frame]) {
   @retry(frames[..middle])
 }
 
+pub fn Backlog.remove(edit self, removed: Set<Frame>) {
+  claim every frame: Frame {
+    @times(frame) == if removed.has(frame) { 0 } else { (old self).times(frame) }
+  }
+
+  claim @is_rest_of(old self, removed)
+
+  @previews.retain(frame => not removed.has(frame))
+  @regular.retain(frame => not removed.has(frame))
+  retries = replace(edit @retries, [])
+  for at, batch in retries {
+    invariant @retries
+      == retries[..at].map(each => each.filter(it => not removed.has(it))).filter(it => it.size > 0)
+    invariant every frame: Frame {
+      @retries.sum(it => times_in(it, frame))
+        == if removed.has(frame) { 0 } else { retries[..at].sum(it => times_in(it, frame)) }
+    }
+
+    @retry(without(batch, removed))
+  }
+}
+
+fn without(batch: [Frame], removed: Set<Frame>) -> List<Frame> {
+  claim every frame: Frame {
+    times_in(result, frame) == if removed.has(frame) { 0 } else { times_in(batch, frame) }
+  }
+
+  batch.filter(frame => not removed.has(frame))
+}
+
+// The other frames keep their kinds and their order, and no retries are joined.
+pub spec fn Backlog.is_rest_of(self, before: Backlog, removed: Set<Frame>) -> Bool {
+  retries = before.retries.map(batch => batch.filter(it => not removed.has(it)))
+  @retries == retries.filter(batch => batch.size > 0)
+    and @previews.items() == before.previews.items().filter(it => not removed.has(it))
+    and @regular.items() == before.regular.items().filter(it => not removed.has(it))
+}
+
 pub fn Backlog.trim(edit self, range: Range) {
   claim every frame: Frame {
     @times(frame) == if range.has(frame) { (old self).times(frame) } else { 0 }
@@ -158,8 +196,8 @@ pub spec fn Backlog.is_trim_of(self, before: Backlog, range: Range) -> Bool {
     and if every frame in before.previews.items() { range.has(frame) } {
       @previews.items() == before.previews.items()
     } else {
-      @previews_across(before.untried().filter(it => range.has(it)).sorted())
-        and @previews.size <= 5
+      left = before.untried().filter(it => range.has(it))
+      left.size <= Size.max_items() and @previews_across(left.sorted()) and @previews.size <= 5
     }
 }
 

@@ -66,6 +66,13 @@ test "a trim after the preview has started doesn't make another" {
   expect backlog.drain(8) == [[2, 3, 4, 5, 6, 7, 8, 9], [10]]
 }
 
+test "removing frames reaches every kind of batch, and leaves the rest in their places" {
+  var backlog = backlog_of(Range { first: 1, last: 9 })
+  backlog.split([10, 11, 12, 13])
+  backlog.remove(Set.of([3, 4, 10, 11, 13]))
+  expect backlog.drain(8) == [[1, 5, 7, 9], [12], [2, 6, 8]]
+}
+
 test "frames of every kind count as waiting" {
   var backlog = backlog_of(Range { first: 1, last: 9 })
   backlog.split([10, 11, 12])

@@ -67,17 +67,18 @@ test "while a revision's frames are running, only the older queue takes a late r
   expect older.shots["fort"].is_called_finished and not newer.shots["fort"].is_called_finished
 }
 
-test "a running frame that's trimmed off and put back is rendered once more" {
+test "a running frame that's trimmed off and put back can go to a second worker" {
+  (leaving, repeated) = each(("", 4), ("0:02 leave blade", 0))
   (_, newer) = run_both("""
     0:00 join blade 100
     0:00 submit fort 1-5
     0:01 trim fort 1-1
     0:01 extend fort 1-5
-    {each("", "0:02 leave blade")}
+    {leaving}
     0:03 join spare 1
     """)
   expect newer.shots["fort"].is_called_finished
-  expect newer.shots["fort"].ledger.wasted_by(:repeated) == 4
+  expect newer.shots["fort"].ledger.wasted_by(:repeated) == repeated
 }
 
 test "a frame that's put back waits once, though its first batch is lost" {
@@ -204,6 +205,25 @@ test "on a busy night, the new tracker renders every good frame and names every 
     expect shot.ledger.wasted_by(:overwritten) == 0
     for frame in wanted.range.frames() {
       expect deliveries(events, played, name, frame).has(wanted.revision) != bad.has(frame)
+    }
+  }
+}
+
+test "on a busy night, the new tracker never starts a frame that's rendered or named as bad" (
+  seed: u32,
+  batch_size: SmallBatch,
+) {
+  events = parse(busy_night(seed))
+  played = run(events, Tracker(batch_size))
+  for name, shot in played.shots {
+    for frame in shot.ledger.range.frames() {
+      attempts = attempts_at(events, played, name, frame)
+        .filter(it => it.batch.revision == shot.ledger.revision)
+      decisive = attempts.first_where(it => {
+        it.outcome == :rendered or (it.outcome == :failed and it.batch.frames.size == 1)
+      }) else panic("the night ran until its workers were idle")
+
+      expect attempts.all(it => it.started < decisive.ended)
     }
   }
 }

@@ -10,7 +10,12 @@ pub type Shot {
   pub readonly backlog: Backlog,
   // These failed in a batch of their own. They wait for the next revision.
   pub readonly bad_frames: Set<Frame>,
+  // The frames that only a running batch accounts for. One that's trimmed off and put back is
+  // queued afresh, and so no longer depends on the batch that had it.
+  running: Set<Frame>,
 }
+  claim every frame: Frame { @running.has(frame) == @awaits(frame) }
+
   // Nothing outside the range is queued, held or blamed.
   claim every frame: Frame {
     if not @range.has(frame) {
@@ -46,7 +51,7 @@ spec fn Shot.is_resolved(self, frame: Frame) -> Bool {
 
 // The frame is waiting, rendered from the current revision, or named as bad.
 pub spec fn Shot.accounts_for(self, frame: Frame) -> Bool {
-  @queued(frame) > 0 or @held(frame) == @revision or @bad_frames.has(frame)
+  @queued(frame) > 0 or @is_resolved(frame)
 }
 
 spec fn Shot.awaits(self, frame: Frame) -> Bool { @range.has(frame) and not @accounts_for(frame) }
@@ -74,7 +79,14 @@ pub fn Shot.new(range: Range) -> Shot {
 
   var waiting = Backlog()
   waiting.add(range.frames())
-  Shot { revision: 1, range, pictures: Pictures(), backlog: waiting, bad_frames: Set() }
+  Shot {
+    revision: 1,
+    range,
+    pictures: Pictures(),
+    backlog: waiting,
+    bad_frames: Set(),
+    running: Set(),
+  }
 }
 
 pub fn Shot.is_finished(self) -> Bool {
@@ -94,6 +106,7 @@ pub fn Shot.revise(edit self) {
 
   @revision += 1
   @bad_frames.clear()
+  @running.clear()
   @backlog = Backlog()
   @backlog.add(@range.frames())
 }
@@ -113,6 +126,7 @@ pub fn Shot.trim(edit self, range: Range) {
   @backlog.trim(range)
   @pictures.trim(range)
   @bad_frames.retain(frame => range.has(frame))
+  @running.retain(frame => range.has(frame))
   @range = range
 }
 
@@ -158,9 +172,11 @@ pub fn Shot.next_batch(edit self, size: BatchSize) -> List<Frame> {
     }
 
   claim @backlog.stage() >= (old @backlog).stage()
-  claim identical(self, Shot { ..old self, backlog: @backlog })
+  claim identical(self, Shot { ..old self, backlog: @backlog, running: @running })
 
-  @backlog.next_batch(size)
+  batch = @backlog.next_batch(size)
+  @running.extend(batch)
+  batch
 }
 
 // Takes a batch that was rendered, and returns the frames whose pictures are to be stored.
@@ -188,18 +204,61 @@ pub fn Shot.accept(edit self, revision: Revision, batch: [Frame]) -> List<Frame>
     if @range.has(frame) { @held(frame) is some(held) and held >= revision }
   }
 
-  claim identical(self, Shot { ..old self, pictures: @pictures })
+  claim @has_only_crossed_off(old self, Set.of(result))
+  claim @revision == old @revision and @range == old @range
+  claim identical(@bad_frames, old @bad_frames)
 
   var stored = List<Frame>()
   for next in batch {
     if @range.has(next) and @pictures.offer(next, revision) { stored.push(next) }
   }
 
+  if revision == @revision { cross_off(stored, edit @running, edit @backlog) }
   stored
 }
 
+// Just the resolved frames have stopped waiting, and the others have kept their places.
+spec fn Shot.has_only_crossed_off(self, before: Shot, frames: Set<Frame>) -> Bool {
+  (identical(@backlog, before.backlog) or @backlog.is_rest_of(before.backlog, frames))
+    and every frame: Frame {
+      @queued(frame) == if @is_resolved(frame) { 0 } else { before.queued(frame) }
+    }
+}
+
+// Takes frames that need no more work.
+fn cross_off(frames: [Frame], edit running: Set<Frame>, edit waiting: Backlog) {
+  proved require every frame in running { waiting.times(frame) == 0 }
+
+  claim every frame: Frame {
+    running.has(frame) == ((old running).has(frame) and not frames.has(frame))
+      and waiting.times(frame) == if frames.has(frame) { 0 } else { (old waiting).times(frame) }
+  }
+
+  claim identical(waiting, old waiting) or waiting.is_rest_of(old waiting, Set.of(frames))
+
+  // They're rarely waiting, and a long shot's backlog is too slow to search after every batch.
+  if frames.any(frame => not running.has(frame)) { waiting.remove(Set.of(frames)) }
+  for frame in frames { running.swap_remove(frame) }
+}
+
+// Removes and returns the frames that depended on a batch which delivered nothing.
+fn take_back(batch: [Frame], edit running: Set<Frame>) -> List<Frame> {
+  claim result.size <= batch.size
+  claim every frame: Frame {
+    times_in(result, frame) == Int((old running).has(frame) and batch.has(frame))
+      and running.has(frame) == ((old running).has(frame) and not batch.has(frame))
+  }
+
+  var frames = List<Frame>()
+  for next in batch {
+    if running.swap_remove(next) { frames.push(next) }
+  }
+
+  frames
+}
+
 spec fn Shot.times_wanted(self, revision: Revision, batch: [Frame], frame: Frame) -> Int {
-  if revision == @revision and @range.has(frame) { times_in(batch, frame) } else { 0 }
+  Int(revision == @revision and batch.has(frame) and @awaits(frame))
 }
 
 // Takes a batch that crashed the renderer, which doesn't say at what frame.
@@ -211,35 +270,42 @@ pub fn Shot.isolate(edit self, revision: Revision, batch: [Frame]) {
         or (batch == [frame] and revision == @revision and @range.has(frame)))
   }
 
-  claim every frame: Frame {
-    @queued(frame)
-      == (old self).queued(frame)
-        + if batch.size > 1 { @times_wanted(revision, batch, frame) } else { 0 }
+  claim if batch.size == 1 {
+    @has_only_crossed_off(old self, Set.of(batch))
+  } else {
+    every frame: Frame {
+      @queued(frame) == (old self).queued(frame) + (old self).times_wanted(revision, batch, frame)
+    }
   }
 
   // A failed batch never comes back whole, so it can't go on failing for ever.
-  claim @backlog.adds_retries(old @backlog, most: batch.size - 1)
-  claim @backlog.adds_retries(old @backlog, most: (batch.size + 1) / 2)
-  claim identical(self, Shot { ..old self, backlog: @backlog, bad_frames: @bad_frames })
+  claim if batch.size != 1 {
+    @backlog.adds_retries(old @backlog, most: batch.size - 1)
+      and @backlog.adds_retries(old @backlog, most: (batch.size + 1) / 2)
+  }
+
+  claim @revision == old @revision and @range == old @range and identical(@pictures, old @pictures)
 
   if revision != @revision { return }
 
   // The size before any trim is what counts, since the bad frame may be one that was trimmed off.
   if batch is [frame] {
-    if @range.has(frame) { @bad_frames.add(frame) }
+    if not @range.has(frame) { return }
+    @bad_frames.add(frame)
+    cross_off(batch, edit @running, edit @backlog)
   } else {
-    @backlog.split(@range.select(batch))
+    @backlog.split(take_back(batch, edit @running))
   }
 }
 
 // Takes a batch whose worker left. That says nothing about its frames, so it isn't split.
 pub fn Shot.requeue(edit self, revision: Revision, batch: [Frame]) {
   claim every frame: Frame {
-    @queued(frame) == (old self).queued(frame) + @times_wanted(revision, batch, frame)
+    @queued(frame) == (old self).queued(frame) + (old self).times_wanted(revision, batch, frame)
   }
 
   claim @backlog.adds_retries(old @backlog, most: batch.size)
-  claim identical(self, Shot { ..old self, backlog: @backlog })
+  claim identical(self, Shot { ..old self, backlog: @backlog, running: @running })
 
-  if revision == @revision { @backlog.retry(@range.select(batch)) }
+  if revision == @revision { @backlog.retry(take_back(batch, edit @running)) }
 }
