@@ -118,6 +118,13 @@ test "the older queue doesn't count frames that were trimmed off or are done as 
   expect queue.waiting("fort") == 1
 }
 
+test "the older queue counts a frame once, though a late batch has queued it again" {
+  var queue = queue_of_five()
+  queue.revise("fort")
+  expect queue.complete(three_frames(), each(Outcome.failed, Outcome.lost)).is_empty()
+  expect queue.waiting("fort") == 5
+}
+
 test "the older queue tries dropped frames again after a revision" {
   var pool = one_worker(), queue = queue_of_five()
   pool.break_frames("fort", 1, [2])
