@@ -1,3 +1,5 @@
+import ./frames { Range }
+
 fn three_frames(revision: Revision = 1) -> Batch {
   Batch { shot: "fort", revision, frames: [1, 2, 3] }
 }
@@ -173,4 +175,43 @@ test "the older queue counts a late failure against the current revision" {
   for _ in 0..3 { queue.revise("fort") }
   for revision in 1..=3 { _ = queue.complete(three_frames(revision), :failed) }
   expect queue.waiting("fort") == 2
+}
+
+type SmallFrame = Int where 1 <= it <= 5
+
+// The batches that end are late ones, which may have any of the frames.
+type Step = revise | resize(last: SmallFrame) | end(frames: Set<SmallFrame>, Outcome)
+
+test "with no workers, the older queue counts each frame that isn't done or dropped as waiting" (
+  steps: List<Step>,
+) {
+  var queue = queue_of_five(), last: Frame = 5
+  var results = List<(Frame, Outcome)>()  // Since the shot last started again.
+  for step in steps {
+    match step {
+      :revise => {
+        queue.revise("fort")
+        results.clear()
+      }
+      :resize(to) => {
+        if to < last {
+          queue.trim("fort", 1, to)
+        } else {
+          queue.extend("fort", 1, to)
+          results.clear()
+        }
+
+        last = to
+      }
+      :end(picked, outcome) => {
+        frames = picked.map(it => Frame(it))
+        _ = queue.complete(Batch { shot: "fort", revision: 1, frames }, outcome)
+        for frame in frames { results.push((frame, outcome)) }
+      }
+    }
+
+    expect queue.waiting("fort") == Range { first: 1, last }.frames().count(frame => {
+      not results.has((frame, :rendered)) and results.count(it => it == (frame, :failed)) < 3
+    })
+  }
 }
