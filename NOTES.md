@@ -44,5 +44,7 @@ Rules 1 to 7 are about the new tracker. The older queue breaks them, which is wh
 - A late result is wasted as "revised before it arrived", even if its frame was trimmed off too.
 - The old queue puts a failed or lost batch last. A late failure counts toward its three tries, and a
   lost batch doesn't. A revision or an extension gives dropped frames three more.
+- The old queue puts such a batch back even after a revision or an extension has queued its frames.
+  They count once as waiting, but two idle workers will both render them.
 - A trim or an extension to the same range is accepted. The old queue still starts again after such
   an extension.

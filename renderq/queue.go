@@ -124,13 +124,13 @@ func (q *Queue) Complete(batch Batch, outcome Outcome) (stored []int) {
 	return stored
 }
 
-// Waiting returns how many of the shot's frames are waiting for a worker.
-func (q *Queue) Waiting(name string) (count int) {
+// Waiting returns how many of the shot's frames are waiting for a worker. A frame can be in several
+// waiting batches, and counts once.
+func (q *Queue) Waiting(name string) int {
 	s := q.byName[name]
-	for _, batch := range s.waiting {
-		count += len(s.needed(batch))
-	}
-	return count
+	frames := s.needed(slices.Concat(s.waiting...))
+	slices.Sort(frames)
+	return len(slices.Compact(frames))
 }
 
 // IsFinished reports whether all of the shot's flags are set.
