@@ -2,7 +2,10 @@
 // Nothing in it is safe for concurrent use.
 package renderq
 
-import "slices"
+import (
+	"container/heap"
+	"slices"
+)
 
 // Batch is some frames of one revision of a shot, which one worker renders in order.
 type Batch struct {
@@ -33,7 +36,16 @@ type Attempt struct {
 type worker struct {
 	name            string
 	secondsPerFrame int
+	position        int      // In the order of joining.
 	running         *Attempt // As it will end if the worker stays, or nil if the worker is idle.
+}
+
+// before compares two idle workers, or two busy ones, by when they're free and then when they joined.
+func (w *worker) before(other *worker) bool {
+	if w.running != nil && w.running.Ended != other.running.Ended {
+		return w.running.Ended < other.running.Ended
+	}
+	return w.position < other.position
 }
 
 type frameID struct {
@@ -43,27 +55,30 @@ type frameID struct {
 
 // Pool keeps track of simulated workers. Its zero value has none.
 type Pool struct {
-	now     int
-	workers []*worker // In the order that they joined.
-	bad     map[frameID]bool
+	now        int
+	joins      int
+	idle, busy minHeap[*worker]
+	bad        map[frameID]bool
 }
 
 // Join adds an idle worker.
 func (p *Pool) Join(name string, secondsPerFrame int) {
-	p.workers = append(p.workers, &worker{name: name, secondsPerFrame: secondsPerFrame})
+	heap.Push(&p.idle, &worker{name: name, secondsPerFrame: secondsPerFrame, position: p.joins})
+	p.joins++
 }
 
 // Leave removes a worker that has joined, and returns the attempt that's lost with it, if any.
 func (p *Pool) Leave(name string) *Attempt {
-	at := slices.IndexFunc(p.workers, func(w *worker) bool { return w.name == name })
-	w := p.workers[at]
-	p.workers = slices.Delete(p.workers, at, at+1)
-
-	if w.running != nil {
-		w.running.Outcome = Lost
-		w.running.Ended = p.now
-		w.running.Renders = (p.now - w.running.Started) / w.secondsPerFrame
+	isLeaving := func(w *worker) bool { return w.name == name }
+	if at := slices.IndexFunc(p.idle, isLeaving); at >= 0 {
+		heap.Remove(&p.idle, at)
+		return nil
 	}
+
+	w := heap.Remove(&p.busy, slices.IndexFunc(p.busy, isLeaving)).(*worker)
+	w.running.Outcome = Lost
+	w.running.Ended = p.now
+	w.running.Renders = (p.now - w.running.Started) / w.secondsPerFrame
 	return w.running
 }
 
@@ -77,21 +92,12 @@ func (p *Pool) BreakFrames(shot string, revision int, frames []int) {
 	}
 }
 
-func (p *Pool) idleWorker() *worker {
-	for _, w := range p.workers {
-		if w.running == nil {
-			return w
-		}
-	}
-	return nil
-}
-
 // HasIdleWorker reports whether Start may be called.
-func (p *Pool) HasIdleWorker() bool { return p.idleWorker() != nil }
+func (p *Pool) HasIdleWorker() bool { return len(p.idle) > 0 }
 
 // Start gives a batch to the idle worker that joined first.
 func (p *Pool) Start(batch Batch) {
-	w := p.idleWorker()
+	w := heap.Pop(&p.idle).(*worker)
 	outcome, renders := Rendered, len(batch.Frames)
 	for at, frame := range batch.Frames {
 		if p.bad[frameID{batch.Shot, batch.Revision, frame}] {
@@ -108,27 +114,26 @@ func (p *Pool) Start(batch Batch) {
 		Outcome: outcome,
 		Renders: renders,
 	}
+	heap.Push(&p.busy, w)
 }
 
 // NextEnd returns when the next attempt will end, and false if every worker is idle.
 func (p *Pool) NextEnd() (end int, found bool) {
-	for _, w := range p.workers {
-		if w.running != nil && (!found || w.running.Ended < end) {
-			end, found = w.running.Ended, true
-		}
+	if len(p.busy) == 0 {
+		return 0, false
 	}
-	return end, found
+	return p.busy[0].running.Ended, true
 }
 
 // Advance moves the clock forward, no further than NextEnd, and returns the attempts that end then.
 func (p *Pool) Advance(to int) []Attempt {
 	p.now = to
 	var ended []Attempt
-	for _, w := range p.workers {
-		if w.running != nil && w.running.Ended <= to {
-			ended = append(ended, *w.running)
-			w.running = nil
-		}
+	for len(p.busy) > 0 && p.busy[0].running.Ended <= to {
+		w := heap.Pop(&p.busy).(*worker)
+		ended = append(ended, *w.running)
+		w.running = nil
+		heap.Push(&p.idle, w)
 	}
 	return ended
 }

@@ -1,18 +1,24 @@
 package renderq
 
-import "slices"
+import (
+	"container/heap"
+	"slices"
+)
 
 // The queue gives up on frames whose batch has failed this many times.
 const maxFailures = 3
 
 type shot struct {
 	name     string
+	position int // In the order of submission.
 	revision int
 	first    int
 	done     []bool  // One flag for each frame, from first on.
 	waiting  [][]int // Batches of frames.
 	failures map[int]int
 }
+
+func (s *shot) before(other *shot) bool { return s.position < other.position }
 
 func (s *shot) has(frame int) bool { return s.first <= frame && frame < s.first+len(s.done) }
 
@@ -27,30 +33,13 @@ func (s *shot) needed(frames []int) []int {
 	return needed
 }
 
-// restart clears every flag, and queues the whole range as runs of consecutive frames.
-func (s *shot) restart(first, last, batchSize int) {
-	s.first = first
-	s.done = make([]bool, last-first+1)
-	s.failures = map[int]int{}
-	s.waiting = nil
-
-	var batch []int
-	for frame := first; frame <= last; frame++ {
-		batch = append(batch, frame)
-		if len(batch) == batchSize || frame == last {
-			s.waiting = append(s.waiting, batch)
-			batch = nil
-		}
-	}
-}
-
 // Queue batches shots and tracks their completion, with one flag for each frame. A flag doesn't say
 // which revision set it. That fault is what the comparison measures, so don't mend it here.
 //
 // A shot has to be submitted, once, before any other method names it.
 type Queue struct {
 	batchSize int
-	shots     []*shot // In the order that they were submitted.
+	pending   minHeap[*shot] // The shots that have waiting batches.
 	byName    map[string]*shot
 }
 
@@ -59,11 +48,39 @@ func NewQueue(batchSize int) *Queue {
 	return &Queue{batchSize: batchSize, byName: map[string]*shot{}}
 }
 
+// enqueue puts a batch after the shot's other waiting ones.
+func (q *Queue) enqueue(s *shot, batch []int) { q.setWaiting(s, append(s.waiting, batch)) }
+
+// setWaiting replaces the shot's waiting batches with one or more.
+func (q *Queue) setWaiting(s *shot, batches [][]int) {
+	if len(s.waiting) == 0 {
+		heap.Push(&q.pending, s)
+	}
+	s.waiting = batches
+}
+
+// restart clears every flag, and queues the whole range as runs of consecutive frames.
+func (q *Queue) restart(s *shot, first, last int) {
+	s.first = first
+	s.done = make([]bool, last-first+1)
+	s.failures = map[int]int{}
+
+	var batches [][]int
+	var batch []int
+	for frame := first; frame <= last; frame++ {
+		batch = append(batch, frame)
+		if len(batch) == q.batchSize || frame == last {
+			batches = append(batches, batch)
+			batch = nil
+		}
+	}
+	q.setWaiting(s, batches)
+}
+
 // Submit queues revision 1 of a shot. The range includes both ends.
 func (q *Queue) Submit(name string, first, last int) {
-	s := &shot{name: name, revision: 1}
-	s.restart(first, last, q.batchSize)
-	q.shots = append(q.shots, s)
+	s := &shot{name: name, position: len(q.byName), revision: 1}
+	q.restart(s, first, last)
 	q.byName[name] = s
 }
 
@@ -71,7 +88,7 @@ func (q *Queue) Submit(name string, first, last int) {
 func (q *Queue) Revise(name string) {
 	s := q.byName[name]
 	s.revision++
-	s.restart(s.first, s.first+len(s.done)-1, q.batchSize)
+	q.restart(s, s.first, s.first+len(s.done)-1)
 }
 
 // Trim narrows the shot to a part of its range.
@@ -83,21 +100,20 @@ func (q *Queue) Trim(name string, first, last int) {
 
 // Extend widens the shot. Its flags no longer fit, so it starts again.
 func (q *Queue) Extend(name string, first, last int) {
-	q.byName[name].restart(first, last, q.batchSize)
+	q.restart(q.byName[name], first, last)
 }
 
 // Dispatch gives waiting batches to idle workers, earliest shot first.
 func (q *Queue) Dispatch(pool *Pool) {
-	for _, s := range q.shots {
-		for len(s.waiting) > 0 {
-			if !pool.HasIdleWorker() {
-				return
-			}
-			frames := s.needed(s.waiting[0])
-			s.waiting = s.waiting[1:]
-			if len(frames) > 0 {
-				pool.Start(Batch{Shot: s.name, Revision: s.revision, Frames: frames})
-			}
+	for len(q.pending) > 0 && pool.HasIdleWorker() {
+		s := q.pending[0]
+		frames := s.needed(s.waiting[0])
+		s.waiting = s.waiting[1:]
+		if len(s.waiting) == 0 {
+			heap.Pop(&q.pending)
+		}
+		if len(frames) > 0 {
+			pool.Start(Batch{Shot: s.name, Revision: s.revision, Frames: frames})
 		}
 	}
 }
@@ -117,9 +133,9 @@ func (q *Queue) Complete(batch Batch, outcome Outcome) (stored []int) {
 		for _, frame := range batch.Frames {
 			s.failures[frame]++
 		}
-		s.waiting = append(s.waiting, batch.Frames)
+		q.enqueue(s, batch.Frames)
 	case Lost:
-		s.waiting = append(s.waiting, batch.Frames)
+		q.enqueue(s, batch.Frames)
 	}
 	return stored
 }

@@ -56,6 +56,16 @@ test "workers keep their order when one leaves, and one that comes back goes las
   expect pool.advance(30).map(it => "{it.worker} v{it.batch.revision}") == ["b v1", "c v2", "a v3"]
 }
 
+test "the idle worker that joined first goes first, though another has been idle for longer" {
+  var pool = Pool()
+  pool.join("slow", 20)
+  pool.join("fast", 10)
+  for _ in 0..2 { pool.start(three_frames()) }
+  for end in [30, 60] { expect pool.advance(end).size == 1 }
+  pool.start(three_frames())
+  expect pool.next_end() == 120
+}
+
 // Runs the queue until the workers have nothing to do, and returns the batches as they end.
 fn run_out(edit queue: Queue, edit pool: Pool) -> List<List<Frame>> {
   var batches = List<List<Frame>>()
@@ -168,6 +178,15 @@ test "the older queue takes shots in the order of first submission, and keeps th
   expect queue.complete(three_frames(2), :rendered) == [1, 2, 3]
   expect queue.waiting("diya") == 2 and not queue.is_finished("diya")
   expect run_out(edit queue, edit pool) == [[4, 5], [1, 2]]
+}
+
+test "a shot that had nothing waiting keeps its place in the older queue" {
+  var pool = one_worker(), queue = queue_of_five()
+  _ = run_out(edit queue, edit pool)
+  queue.submit("diya", 11, 12)
+  queue.submit("river", 21, 22)
+  queue.revise("fort")
+  expect run_out(edit queue, edit pool) == [[1, 2, 3], [4, 5], [11, 12], [21, 22]]
 }
 
 test "the older queue counts a late failure against the current revision" {
