@@ -1,4 +1,5 @@
 // The new batching and completion, for all of a night's shots. The workers are still the Go pool's.
+import ./agenda { Agenda }
 import ./backlog { BatchSize, Kind }
 import ./farm { Batch, Outcome, Pool }
 import ./frames { Frame, times_in }
@@ -6,12 +7,21 @@ import ./night { Change }
 import ./scheduler { Scheduler }
 import ./shot { Shot }
 
-pub type Tracker { batch_size: BatchSize, shots: Map<Text, Shot> }
+pub type Tracker { batch_size: BatchSize, shots: Map<Text, Shot>, agenda: Agenda }
+  // The agenda is never stale.
+  claim is_agenda_of(@agenda, @shots)
+
+spec fn is_agenda_of(listed: Agenda, shots: Map<Text, Shot>) -> Bool {
+  every at: Int, kind: Kind {
+    listed.lists(at, kind)
+      == (0 <= at < shots.size and shots.value_at(at).backlog.stage() == Int(kind))
+  }
+}
 
 pub fn Tracker.new(batch_size: BatchSize) -> Tracker {
   claim result.batch_size == batch_size and result.shots.is_empty()
 
-  Tracker { batch_size, shots: Map() }
+  Tracker { batch_size, shots: Map(), agenda: Agenda() }
 }
 
 spec fn Tracker.changes_only(self, before: Tracker, name: Str) -> Bool {
@@ -68,6 +78,8 @@ pub Tracker is Scheduler {
       :trim(range) => @shots[name].trim(range)
       :extend(range) => @shots[name].extend(range)
     }
+
+    relist(name, @shots, edit @agenda)
   }
 
   // Every shot's preview goes ahead of any shot's other work. Within a kind, shots go in the order
@@ -116,13 +128,15 @@ pub Tracker is Scheduler {
     }
 
     edit shot = @shots[batch.shot]
+    var stored = List<Frame>()
     match outcome {
-      :rendered => return shot.accept(batch.revision, batch.frames)
+      :rendered => stored = shot.accept(batch.revision, batch.frames)
       :failed => shot.isolate(batch.revision, batch.frames)
       :lost => shot.requeue(batch.revision, batch.frames)
     }
 
-    []
+    relist(batch.shot, @shots, edit @agenda)
+    stored
   }
 
   fn frames_waiting(self, name: Str) -> Int {
@@ -147,6 +161,12 @@ pub Tracker is Scheduler {
   }
 }
 
+// Brings the agenda up to date after a change to one shot.
+fn relist(name: Str, shots: Map<Text, Shot>, edit listed: Agenda) {
+  at = shots.position(name) else panic("the shot has been submitted")
+  listed.set(at, shots[name].backlog.next_kind())
+}
+
 // Starts every shot's batches of one kind. Returns false if it runs out of workers.
 fn Tracker.start_all(edit self, kind: Kind, edit pool: Pool) -> Bool {
   // No shot has anything more urgent.
@@ -157,16 +177,16 @@ fn Tracker.start_all(edit self, kind: Kind, edit pool: Pool) -> Bool {
   claim every _, shot in @shots { shot.backlog.stage() >= Int(kind) + Int(result) }
   claim result or last Pool.has_idle_worker returned false
 
-  for name, edit shot in @shots {
+  while @agenda.first(kind) is some(at) {
     invariant @has_only_started(old self)
     invariant if kind == :preview { @differs_only_in_previews(old self) }
-    invariant every other, it in @shots {
-      it.backlog.stage() >= Int(kind) + Int(not _rest.has(other))
-    }
+    invariant every _, shot in @shots { shot.backlog.stage() >= Int(kind) }
+    invariant is_agenda_of(@agenda, @shots)
 
-    // Most shots have nothing of this kind, and a large night spends much of its time passing them.
-    if shot.backlog.next_kind() != kind { continue }
-    if not start_batches(name, edit shot, kind, @batch_size, edit pool) { return false }
+    name = copy @shots.key_at(at)
+    has_started_all = start_batches(name, edit @shots[name], kind, @batch_size, edit pool)
+    relist(name, @shots, edit @agenda)
+    if not has_started_all { return false }
   }
 
   true
