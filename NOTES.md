@@ -42,6 +42,7 @@ Rules 1 to 7 are about the new tracker. The older queue breaks them, which is wh
 - A render is kept if, when the report is taken, it's the stored picture of a frame in the shot's
   range, from the current revision. Batches that are still running aren't counted at all.
 - A late result is wasted as "revised before it arrived", even if its frame was trimmed off too.
+  A failed or lost batch is wasted as that, even if its shot was revised or trimmed while it ran.
 - The old queue puts a failed or lost batch last. A late failure counts toward its three tries, and a
   lost batch doesn't. A revision or an extension gives dropped frames three more.
 - The old queue puts such a batch back even after a revision or an extension has queued its frames.

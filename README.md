@@ -72,6 +72,7 @@ For the accounts, on either side (src/ledger.stet and src/replay.stet):
   wasted. A wasted render stays wasted.
 - A frame counts as kept only if it's in the range, and the last picture stored for it is from the
   current revision, going by the changes and stored pictures that the ledger is told of.
+- Going by the same, each wasted render is put down to its cause.
 
 Each proof is about one step, or for the totals one replay, and covers the calls that return. None
 shows that the program never panics, or that a night comes to an end. They stop at the calls to Go,
@@ -94,7 +95,6 @@ it's read.
 - That the steps add up: given time and a worker, each bad frame ends up alone and is named, and every
   good one is rendered.
 - The order of shots within one kind of batch, and that no batch is over `--batch-size`.
-- Which cause a wasted render is put down to.
 
 Generated nights check both sides against what the workers delivered, both once the workers are idle
 and at an `end` while batches are running.

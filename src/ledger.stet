@@ -51,8 +51,13 @@ pub fn Ledger.lacking(self) -> Int {
   @range.last - @range.first + 1 - @kept()
 }
 
+spec fn Ledger.wasted_since(self, before: Ledger, reason: Waste) -> Int {
+  @wasted_by(reason) - before.wasted_by(reason)
+}
+
 pub fn Ledger.revise(edit self) {
   claim @revision == old @revision + 1 and @range == old @range and @kept() == 0
+  claim @wasted_since(old self, :superseded) == (old self).kept()
 
   @revision += 1
   @waste.get_or_insert(:superseded, 0) += @current.size
@@ -61,6 +66,7 @@ pub fn Ledger.revise(edit self) {
 
 pub fn Ledger.set_range(edit self, range: Range) {
   claim @revision == old @revision and @range == range
+  claim @wasted_since(old self, :trimmed) == (old self).kept() - @kept()
   claim every frame: Frame {
     @current.has(frame) == (range.has(frame) and (old @current).has(frame))
   }
@@ -86,12 +92,33 @@ pub fn Ledger.record(edit self, attempt: Attempt, stored: Set<Frame>) {
       }
   }
 
+  // Each wasted render is put down to its cause.
+  claim match attempt.outcome {
+    :failed => @wasted_since(old self, :failed) == attempt.renders
+    :lost => @wasted_since(old self, :lost) == attempt.renders
+    :rendered => @has_judged(old self, attempt.batch.revision, attempt.batch.frames)
+  }
+
   match attempt.outcome {
     :failed => @add_wasted(:failed, attempt.renders)
     :lost => @add_wasted(:lost, attempt.renders)
-    :rendered => for frame in attempt.batch.frames {
+    :rendered => for at, frame in attempt.batch.frames {
+      invariant @has_judged(old self, attempt.batch.revision, attempt.batch.frames[..at])
+
       @add_picture(frame, attempt.batch.revision, stored.has(frame))
     }
+  }
+}
+
+// The waste that comes of these frames' arrival.
+spec fn Ledger.has_judged(self, before: Ledger, revision: Revision, frames: [Frame]) -> Bool {
+  gained = @kept() - before.kept()
+  inside = frames.count(frame => before.range.has(frame))
+  if revision == before.revision {
+    @wasted_since(before, :trimmed) == frames.size - inside
+      and @wasted_since(before, :repeated) == inside - gained
+  } else {
+    @wasted_since(before, :late) == frames.size and @wasted_since(before, :overwritten) == -gained
   }
 }
 
