@@ -99,3 +99,21 @@ test "every shot that only one side calls finished is named" with scenarios {
     expect run_command("", input: input).stdout.ends_with("{ending}\n")
   })
 }
+
+test "all of a shot's bad frames are named" with scenarios {
+  with_tool(() => {
+    expect run_command("", input: "0:00 join blade 1\n0:00 submit fort 1-9 bad 9 2 4").stdout
+      .contains("unfinished, 3 lacking (bad: 2 4 9)\n")
+  })
+}
+
+test "--batches gives the revision that each batch was rendered from" with scenarios {
+  input = "0:00 join slow 600\n0:00 join fast 1\n0:00 submit fort 1-1\n0:01 revise fort"
+  rows = """
+    0:00:00  0:10:00  slow    fort v1  rendered  1
+    0:01:00  0:01:01  fast    fort v2  rendered  1
+    """
+  with_tool(() => {
+    expect run_command("--batches", input: input).stdout.count(rows) == 2
+  })
+}

@@ -115,6 +115,12 @@ test "a slow failure doesn't retry frames that have since been rendered or named
   expect newer.shots["fort"].bad_frames == [5]
 }
 
+test "both sides fill their batches to the size that was asked for" {
+  size: BatchSize = each(1, 8, 50)
+  (older, newer) = run_both("0:00 join blade 1\n0:00 submit fort 1-100", size)
+  expect each(older, newer).attempts.map(it => it.batch.frames.size).max() == size
+}
+
 // Two short shots that keep changing, while workers of different speeds come and go.
 fn busy_night(seed: u32) -> Text {
   var rng = random.new(seed), now = 0, has_visitor = false
