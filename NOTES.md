@@ -7,7 +7,10 @@
   before the first delivers. The alternative is to keep trimmed pictures and wait for running frames,
   which wastes less, but then an extension can queue fewer frames than it adds.
 - **Should the rest of a shot wait until its preview has arrived?** Here it only waits until the
-  preview has started, so that no worker is left idle. A slow worker's preview can arrive last.
+  preview has started, so that no worker is left idle. A slow worker's preview can arrive last. And if
+  a trim cuts off a whole preview that has started, what's left is rendered front to back with none.
+- **Should a very long range be refused?** The spec gives no limit, so there's none. A slip such as
+  `1001-10481001` is played as ten million frames, and a much longer one would use up the memory.
 - **Is this how the real older queue behaves?** The spec only gives its workers and its flags. The
   rest was chosen here, and README.md lists it. The comparison depends on those choices.
 

@@ -41,12 +41,13 @@ backward. Names are single words, numbers fit in 32 bits, and `#` starts a comme
 | An extension | Queues the whole shot | Queues the added frames |
 | A failed batch | Is tried three times whole, then dropped | Is halved until each bad frame is alone |
 
-A night of 500 workers, 2,000 shots and 480,000 frames takes about two seconds. A frame needs about
-200 bytes of memory, and nothing limits their number: ten million took 35 seconds and 2 GB.
+A night of 500 workers, 2,000 shots and 480,000 frames takes under two seconds, and the time grows
+with the number of batches. A frame needs about 200 bytes of memory, and nothing limits their number:
+ten million took 35 seconds and 2 GB.
 
 ## What's proved
 
-For the new tracker that the command runs (src/tracker.stet, src/shot.stet and src/backlog.stet):
+For the new tracker that the command runs (src/tracker.stet and the modules that it uses):
 - A change or a result reaches its own shot, and leaves the others alone. A batch goes out with its
   shot's current revision, and its result is judged by the revision that it comes back with.
 - A shot is called finished exactly when every frame in its current range comes from its current
@@ -94,7 +95,8 @@ it's read.
   on the scheduler's answers.
 - That the steps add up: given time and a worker, each bad frame ends up alone and is named, and every
   good one is rendered.
-- The order of shots within one kind of batch, and that no batch is over `--batch-size`.
+- The order of shots within one kind of batch, and that batches are filled to `--batch-size` and no
+  further.
 
 Generated nights check both sides against what the workers delivered, both once the workers are idle
 and at an `end` while batches are running.
