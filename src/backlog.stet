@@ -196,6 +196,7 @@ pub spec fn Backlog.is_trim_of(self, before: Backlog, range: Range) -> Bool {
     and if every frame in before.previews.items() { range.has(frame) } {
       @previews.items() == before.previews.items()
     } else {
+      // The size is stated so that a caller needn't prove again that `sorted` can take the list.
       left = before.untried().filter(it => range.has(it))
       left.size <= Size.max_items() and @previews_across(left.sorted()) and @previews.size <= 5
     }

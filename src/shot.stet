@@ -225,7 +225,7 @@ spec fn Shot.has_only_crossed_off(self, before: Shot, frames: Set<Frame>) -> Boo
     }
 }
 
-// Takes frames that need no more work.
+// Removes frames that need no more work, whether they were running or waiting.
 fn cross_off(frames: [Frame], edit running: Set<Frame>, edit waiting: Backlog) {
   proved require every frame in running { waiting.times(frame) == 0 }
 
