@@ -55,6 +55,11 @@ test "a mistake is refused, with its line number" {
 expect parse("1:00 end\n1:00 join blade 5") fails InvalidLine { number: 2, problem: :after_end }
 expect parse([0xff]) fails InvalidLine { number: 1, problem: :not_text }
 
+test "a mistyped range is refused" {
+  last = each(10_481_001, 1_048_000_000)
+  expect parse("0:00 join a 60\n0:00 submit s 1001-{last}\n") fails InvalidLine { number: 2, .. }
+}
+
 test "a time reads back as it's written" (time: u32) {
   expect parse_time(time_text(time)) == Int(time)
 }
