@@ -22,6 +22,14 @@ pub type Night {
   workers: Set<Text>,
   ranges: Map<Text, Range>,
 }
+  // No event gives a shot more frames than README.md allows.
+  claim every event in @events {
+    if event.action is :change(_, :submit(range, _) | :trim(range) | :extend(range)) {
+      range.size() <= 200_000
+    }
+  }
+
+  claim every _, range in @ranges { range.size() <= 200_000 }
 
 pub table Problem | message: LogLine {
   not_text        | "the line isn't printable UTF-8"
