@@ -9,8 +9,6 @@
 - **Should the rest of a shot wait until its preview has arrived?** Here it only waits until the
   preview has started, so that no worker is left idle. A slow worker's preview can arrive last. And if
   a trim cuts off a whole preview that has started, what's left is rendered front to back with none.
-- **Should a very long range be refused?** The spec gives no limit, so there's none. A slip such as
-  `1001-10481001` is played as ten million frames, and a much longer one would use up the memory.
 - **Is this how the real older queue behaves?** The spec only gives its workers and its flags. The
   rest was chosen here, and README.md lists it. The comparison depends on those choices.
 
@@ -24,6 +22,7 @@
 6. I get scattered frames from across my shot before the rest of it is started.
 7. No frame waits twice, or is started once it's rendered from my current revision or named as bad.
 8. Every render in the report is counted once, as kept or as wasted.
+9. A night with a range of more than 200,000 frames is refused by its line number, and never played.
 
 Rules 1 to 7 are about the new tracker. The older queue breaks them, which is what the report shows.
 
@@ -50,5 +49,6 @@ Rules 1 to 7 are about the new tracker. The older queue breaks them, which is wh
   lost batch doesn't. A revision or an extension gives dropped frames three more.
 - The old queue puts such a batch back even after a revision or an extension has queued its frames.
   They count once as waiting, but two idle workers will both render them.
+- A trim to a range that's over the limit is refused as a trim that adds frames.
 - A trim or an extension to the same range is accepted. The old queue still starts again after such
   an extension.

@@ -20,6 +20,9 @@ the night, 2 for a wrong option or an unreadable file, and 3 if output was lost.
 Each line is a time since the night began, as `H:MM` or `H:MM:SS`, and an event. Times can't go
 backward. Names are single words, numbers fit in 32 bits, and `#` starts a comment.
 
+A shot's range has at most 200,000 frames, counting both ends. A `submit` or an `extend` to a longer
+one is a mistake, which is reported with its line number before any of the night is played.
+
 | Line | Meaning |
 |-|-|
 | `0:00 join kaveri 180` | A worker joins, and takes 180 seconds for a frame. |
@@ -42,10 +45,13 @@ backward. Names are single words, numbers fit in 32 bits, and `#` starts a comme
 | A failed batch | Is tried three times whole, then dropped | Is halved until each bad frame is alone |
 
 A night of 500 workers, 2,000 shots and 480,000 frames takes under two seconds, and the time grows
-with the number of batches. A frame needs about 200 bytes of memory, and nothing limits their number:
-ten million took 35 seconds and 2 GB.
+with the number of batches. A frame needs about 200 bytes of memory, and nothing limits the night's
+total: ten million took 35 seconds and 2 GB.
 
 ## What's proved
+
+For a night that has been read (src/night.stet):
+- No `submit`, `trim` or `extend` in it has a range of more than 200,000 frames.
 
 For the new tracker that the command runs (src/tracker.stet and the modules that it uses):
 - A change or a result reaches its own shot, and leaves the others alone. A batch goes out with its
@@ -90,7 +96,9 @@ it's read.
 ## What's only tested
 
 - All of the Go code, including that the pool reports each batch's end once, with its own revision.
-- Reading a night, and printing the report.
+- The rest of reading a night, including that a range within the limit is accepted, and that a mistake
+  is reported with its line number.
+- Printing the report.
 - That the replay passes each event and result to the scheduler and the ledger, in order, and passes
   on the scheduler's answers.
 - That the steps add up: given time and a worker, each bad frame ends up alone and is named, and every

@@ -117,3 +117,16 @@ test "--batches gives the revision that each batch was rendered from" with scena
     expect run_command("--batches", input: input).stdout.count(rows) == 2
   })
 }
+
+test "a range that's too long is refused, with its line and the limit" with scenarios {
+  (input, line) = each(
+    ("0:00 join a 60\n0:00 submit s 1001-1048000000\n", 2),
+    ("0:00 join a 60\n0:00 submit s 1001-1048\n0:10 extend s 1000-201000\n", 3),
+  )
+  with_tool(() => {
+    expect run_command("", input: input) == CommandResult {
+      exit_code: 1,
+      stderr: "wrongframes: line {line}: a shot's range can have at most 200000 frames\n",
+    }
+  })
+}

@@ -2,6 +2,9 @@
 import ./farm { Seconds }
 import ./frames { Frame, Range }
 
+// The longest that a shot's range may be, counting both ends.
+const max_frames = 200_000
+
 pub type Change =
   | submit(Range, bad_frames: List<Frame>)
   | revise(bad_frames: List<Frame>)
@@ -40,6 +43,7 @@ pub table Problem | message: LogLine {
   bad_speed       | "expected the seconds for each frame, from 1 to 4294967295"
   bad_frame       | "expected a frame number, from 0 to 4294967295"
   bad_range       | "expected a range as FIRST-LAST, with FIRST no higher than LAST"
+  long_range      | "a shot's range can have at most {max_frames} frames"
   bad_ending      | "expected the end of the line, or bad and some frame numbers"
   worker_present  | "that worker has already joined"
   worker_absent   | "that worker isn't on the farm"
@@ -87,6 +91,10 @@ fn Night.add_line(edit self, line: [u8]) {
 }
 
 fn range_after(change: Change, before: Range?) -> Range {
+  if change is :submit(range, _) | :extend(range) and range.last - range.first + 1 > max_frames {
+    fail Problem.long_range
+  }
+
   current = before else {
     :submit(range, _) = change else fail Problem.shot_unknown
     return range

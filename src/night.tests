@@ -38,12 +38,14 @@ test "a mistake is refused, with its line number" {
     ("1:00 join other 0", Problem.bad_speed),
     ("1:00 extend fort 5-4294967296", Problem.bad_frame),
     ("1:00 trim fort 9-5", Problem.bad_range),
+    ("1:00 extend fort 0-4294967295", Problem.long_range),
     ("1:00 revise fort bad", Problem.bad_ending),
     ("1:00 join blade 5", Problem.worker_present),
     ("1:00 leave other", Problem.worker_absent),
     ("1:00 submit fort 1-2", Problem.shot_known),
     ("1:00 revise river", Problem.shot_unknown),
     ("1:00 trim fort 4-8", Problem.trim_adds),
+    ("1:00 trim fort 5-900000", Problem.trim_adds),
     ("1:00 extend fort 6-20", Problem.extend_removes),
   )
   expect parse("0:00 join blade 5\n1:00 submit fort 5-9\n{line}") fails InvalidLine {
@@ -57,7 +59,21 @@ expect parse([0xff]) fails InvalidLine { number: 1, problem: :not_text }
 
 test "a mistyped range is refused" {
   last = each(10_481_001, 1_048_000_000)
-  expect parse("0:00 join a 60\n0:00 submit s 1001-{last}\n") fails InvalidLine { number: 2, .. }
+  expect parse("0:00 join a 60\n0:00 submit s 1001-{last}\n") fails InvalidLine {
+    number: 2,
+    problem: :long_range,
+  }
+}
+
+test "each shot can have 200,000 frames and no more, however high their numbers" {
+  first = each(0, 1001, 4_294_767_295)
+  event = each("submit diya", "extend fort")
+  start = "0:00 submit river 1-200000\n0:00 submit fort {first + 5}-{first + 9}\n0:00 {event}"
+  expect parse("{start} {first + 1}-{first + 200_000}").events.size == 3
+  expect parse("{start} {first}-{first + 200_000}") fails InvalidLine {
+    number: 3,
+    problem: :long_range,
+  }
 }
 
 test "a time reads back as it's written" (time: u32) {
