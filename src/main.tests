@@ -130,3 +130,73 @@ test "a range that's too long is refused, with its line and the limit" with scen
     }
   })
 }
+
+test "lines can end in a carriage return alone, even after a comment" with scenarios {
+  input = "# Tuesday night\r0:00 join a 60\r0:00 submit s 1-4\r"
+  expected = """
+    Frames waiting before and after each change: none
+
+    Shots
+    shot  current  old waste  new waste  old       new
+    s     v1 1-4           0          0  finished  finished
+
+    Renders
+                                    old  new
+    made                              4    4
+    kept                              4    4
+    wasted                            0    0
+      revised after it arrived        0    0
+      revised before it arrived       0    0
+      overwritten by a late result    0    0
+      trimmed off                     0    0
+      already rendered                0    0
+      in a failed batch               0    0
+      lost with a worker              0    0
+
+    Only the old queue calls finished: (none)
+    Only the new tracker calls finished: (none)
+    """
+  with_tool(() => {
+    expect run_command("", input: input) == CommandResult { stdout: "{expected}\n" }
+  })
+}
+
+test "among mixed line ends, the event after a comment isn't skipped" with scenarios {
+  input = "0:00 join a 60\n0:00 submit s 1-4\r\n# A late note.\r0:10 revise s\n0:11 end\n"
+  expected = """
+    Frames waiting before and after each change
+    time     shot  change  old     new
+    0:10:00  s     revise  0 -> 4  0 -> 4
+
+    Shots
+    shot  current  old waste  new waste  old                    new
+    s     v2 1-4           4          4  unfinished, 4 lacking  unfinished, 4 lacking
+
+    Renders
+                                    old  new
+    made                              4    4
+    kept                              0    0
+    wasted                            4    4
+      revised after it arrived        4    4
+      revised before it arrived       0    0
+      overwritten by a late result    0    0
+      trimmed off                     0    0
+      already rendered                0    0
+      in a failed batch               0    0
+      lost with a worker              0    0
+
+    Only the old queue calls finished: (none)
+    Only the new tracker calls finished: (none)
+    """
+  with_tool(() => {
+    expect run_command("", input: input) == CommandResult { stdout: "{expected}\n" }
+  })
+}
+
+test "a message's line number counts every kind of line end once" with scenarios {
+  input = "# Tuesday night\r0:00 join a 60\r\n\r0:00 submit s 1-4\n0:05 trim s 1-9\r\n"
+  with_tool(() => {
+    expect run_command("", input: input)
+      == CommandResult { exit_code: 1, stderr: "wrongframes: line 5: a trim can't add frames\n" }
+  })
+}
