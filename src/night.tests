@@ -86,3 +86,43 @@ test "damaged input is read or refused" (position: u8, new_byte: u8?) {
   if new_byte is some(byte) { input[index] = byte } else { input.truncate(index) }
   _ = parse(input) catch invalid { expect 1 <= invalid.number <= 5 }
 }
+
+table LineEnd     | characters: Str {
+  line_feed       | "\n"
+  carriage_return | "\r"
+  both            | "\r\n"
+}
+
+data Line { has_event: Bool, has_comment: Bool, end: LineEnd }
+
+test "each line is read and counted once, whichever way it ends" (lines: List<Line>) {
+  var text = "", events = List<Event>(), next_number = 1
+  for index, line in lines {
+    var written = ""
+    if line.has_event {
+      written.add("0:00 join w{index} 5")
+      events.push(Event { at: 0, action: :join("w{index}", 5) })
+    }
+
+    if line.has_comment { written.add("# A note.") }
+    written.add(line.end.characters)
+
+    // A line feed that directly follows a carriage return is part of the same end.
+    if not (text.ends_with("\r") and written == "\n") { next_number += 1 }
+    text.add(written)
+  }
+
+  expect parse(text).events == events
+  expect parse("{text}a mistake") fails InvalidLine { number, .. } and number == next_number
+}
+
+test "only a line feed or a carriage return ends a line" {
+  single_bytes = List.filled_by(256, byte => List.filled(1, u8(byte)))
+  for mark in single_bytes + ["\u{85}", "\u{2028}", "\u{2029}"].map(it => copy it.bytes) {
+    is_end = mark == ['\n'] or mark == ['\r']
+    input = concat(["# A note.", mark, "0:00 join a 5\n"])
+    expect parse(input).events.size == Int(is_end)
+    expect parse(concat([input, "a mistake"])) fails InvalidLine { number, .. }
+      and number == 2 + Int(is_end)
+  }
+}
