@@ -23,6 +23,7 @@
 7. No frame waits twice, or is started once it's rendered from my current revision or named as bad.
 8. Every render in the report is counted once, as kept or as wasted.
 9. A night with a range of more than 200,000 frames is refused by its line number, and never played.
+10. My night gets the same answer whichever line ends it was saved with.
 
 Rules 1 to 7 are about the new tracker. The older queue breaks them, which is what the report shows.
 

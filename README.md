@@ -18,7 +18,9 @@ the night, 2 for a wrong option or an unreadable file, and 3 if output was lost.
 ## A night
 
 Each line is a time since the night began, as `H:MM` or `H:MM:SS`, and an event. Times can't go
-backward. Names are single words, numbers fit in 32 bits, and `#` starts a comment.
+backward. Names are single words, numbers fit in 32 bits, and `#` starts a comment, which stops at
+its line's end. A line ends at a line feed, a carriage return, or a carriage return followed by a line
+feed, and a file may mix the three.
 
 A shot's range has at most 200,000 frames, counting both ends. A `submit` or an `extend` to a longer
 one is a mistake, which is reported with its line number before any of the night is played.
@@ -96,8 +98,8 @@ it's read.
 ## What's only tested
 
 - All of the Go code, including that the pool reports each batch's end once, with its own revision.
-- The rest of reading a night, including that a range within the limit is accepted, and that a mistake
-  is reported with its line number.
+- The rest of reading a night, including that a range within the limit is accepted, that any mix of
+  line ends gives the same events, and that a mistake is reported with its line number.
 - Printing the report.
 - That the replay passes each event and result to the scheduler and the ledger, in order, and passes
   on the scheduler's answers.

@@ -57,8 +57,8 @@ pub data InvalidLine { number: Int, problem: Problem }
 
 pub fn parse(input: [u8]) -> Night {
   var night = Night { events: [], end: none, workers: Set(), ranges: Map() }
-  text = input.strip_prefix("\u{feff}") else input
-  for index, line in text.split('\n').list() {
+  text = (input.strip_prefix("\u{feff}") else input).replace("\r\n", "\n")
+  for index, line in text.split_where(byte => byte is '\n' | '\r') {
     night.add_line(line) catch problem { fail InvalidLine { number: index + 1, problem } }
   }
 
