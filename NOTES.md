@@ -24,6 +24,8 @@
 8. Every render in the report is counted once, as kept or as wasted.
 9. A night with a range of more than 200,000 frames is refused by its line number, and never played.
 10. My night gets the same answer whichever line ends it was saved with.
+11. A worker's leaving never changes when another's running batch ends, or the order in which the idle
+    ones get work.
 
 Rules 1 to 7 are about the new tracker. The older queue breaks them, which is what the report shows.
 

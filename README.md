@@ -98,6 +98,8 @@ it's read.
 ## What's only tested
 
 - All of the Go code, including that the pool reports each batch's end once, with its own revision.
+  The pool is compared with a plain list of workers as they join and leave, which checks that one's
+  leaving changes neither when another's batch ends nor which idle worker is next.
 - The rest of reading a night, including that a range within the limit is accepted, that any mix of
   line ends gives the same events, and that a mistake is reported with its line number.
 - Printing the report.

@@ -1,3 +1,4 @@
+import random
 import ./frames { Range }
 
 fn three_frames(revision: Revision = 1) -> Batch {
@@ -64,6 +65,77 @@ test "the idle worker that joined first goes first, though another has been idle
   for end in [30, 60] { expect pool.advance(end).size == 1 }
   pool.start(three_frames())
   expect pool.next_end() == 120
+}
+
+// A slow, plain model of the pool. Its workers are in the order that they joined.
+data PlainPool { bad_frames: List<Frame>, now: Seconds = 0, workers: List<PlainWorker> = [] }
+data PlainWorker { name: Text, seconds_per_frame: Seconds, running: Attempt? = none }
+
+fn PlainPool.leave(edit self, position: Int) -> Attempt? {
+  worker = @workers.remove(position)
+  attempt = try worker.running
+  renders = (@now - attempt.started) / worker.seconds_per_frame
+  Attempt { ..attempt, ended: @now, outcome: :lost, renders }
+}
+
+fn PlainPool.has_idle_worker(self) -> Bool { @workers.any(it => it.running is none) }
+
+fn PlainPool.start(edit self, batch: Batch) {
+  edit worker = @workers.first_where(it => it.running is none) else panic("a worker is idle")
+  bad_position = batch.frames.find_where(frame => @bad_frames.has(frame))
+  renders = (bad_position else batch.frames.size - 1) + 1
+  worker.running = Attempt {
+    batch,
+    worker: worker.name,
+    started: @now,
+    ended: @now + renders * worker.seconds_per_frame,
+    outcome: if bad_position is none { :rendered } else { :failed },
+    renders,
+  }
+}
+
+fn PlainPool.next_end(self) -> Seconds? { @workers.filter_map(it => it.running?.ended).min() }
+
+fn PlainPool.advance(edit self, to: Seconds) -> List<Attempt> {
+  @now = to
+  var ended = List<Attempt>()
+  for edit worker in @workers {
+    if worker.running?.ended == to { ended.push(worker.running.take() else panic("it's running")) }
+  }
+
+  ended
+}
+
+// The Go pool keeps its workers in heaps, and some slips only show in a deep one. So a run has
+// about fifteen workers, with spells when most are idle and a spell when most are busy.
+test "whoever joins and leaves, batches start and end as with a plain list of workers" (seed: u32) {
+  var rng = random.new(seed), pool = Pool(), plain = PlainPool { bad_frames: [7] }
+  pool.break_frames("fort", 1, plain.bad_frames)
+  for step in 0..150 {
+    name = "w{rng.below(30)}"
+    if plain.workers.find_where(it => it.name == name) is some(position) {
+      expect pool.leave(name) == plain.leave(position)
+    } else {
+      seconds_per_frame = 1 + rng.below(30)
+      pool.join(name, seconds_per_frame)
+      plain.workers.push(PlainWorker { name, seconds_per_frame })
+    }
+
+    expect pool.has_idle_worker() == plain.has_idle_worker()
+    is_busy_spell = step / 50 % 2 == 1
+    if plain.has_idle_worker() and (is_busy_spell or rng.below(3) == 0) {
+      first = rng.below(9)
+      batch = Batch { shot: "fort", revision: 1, frames: Range { first, last: first + 2 }.frames() }
+      pool.start(batch)
+      plain.start(batch)
+    }
+
+    expect pool.next_end() == plain.next_end()
+    if plain.next_end() is some(end) {
+      to = min(end, plain.now + rng.below(if is_busy_spell { 3 } else { 30 }))
+      expect pool.advance(to) == plain.advance(to)
+    }
+  }
 }
 
 // Runs the queue until the workers have nothing to do, and returns the batches as they end.
