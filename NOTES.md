@@ -1,17 +1,5 @@
 # Notes
 
-## Open questions
-- **Should frames that were trimmed off and then put back be reused?** The spec says that an
-  extension queues exactly the added frames, so here a trim discards their pictures, and they're
-  rendered again. Frames that are still running are queued too, so a second worker may start them
-  before the first delivers. The alternative is to keep trimmed pictures and wait for running frames,
-  which wastes less, but then an extension can queue fewer frames than it adds.
-- **Should the rest of a shot wait until its preview has arrived?** Here it only waits until the
-  preview has started, so that no worker is left idle. A slow worker's preview can arrive last. And if
-  a trim cuts off a whole preview that has started, what's left is rendered front to back with none.
-- **Is this how the real older queue behaves?** The spec only gives its workers and its flags. The
-  rest was chosen here, and README.md lists it. The comparison depends on those choices.
-
 ## Rules that must always hold
 1. My shot is called finished only when every frame in its current range comes from my current
    revision.
@@ -19,7 +7,8 @@
 3. Extending my shot queues exactly the added frames.
 4. No frame is forgotten: given time and a worker, each one is rendered or named as bad.
 5. A bad frame doesn't take good ones with it, and a good frame is never blamed.
-6. I get scattered frames from across my shot before the rest of it is started.
+6. My shot's preview, of frames scattered across it, is started before the rest of it. The rest doesn't
+   wait for the preview to arrive, and a trim after the whole preview has started makes no other.
 7. No frame waits twice, or is started once it's rendered from my current revision or named as bad.
 8. Every render in the report is counted once, as kept or as wasted.
 9. A night with a range of more than 200,000 frames is refused by its line number, and never played.
@@ -37,17 +26,20 @@ Rules 1 to 7 are about the new tracker. The older queue breaks them, which is wh
 - A revision is previewed again, and so are an extension's added frames. A preview is made of real
   renders, which count toward finishing.
 - If a trim cuts off a preview frame that's still waiting, the preview is chosen again from the frames
-  that are waiting for their first try. Once the whole preview has started, a trim doesn't make another.
+  that are waiting for their first try.
 - A batch stops at its first bad frame and delivers nothing. The frames up to and including that one
   are wasted renders. A lost batch wastes the whole frames that its worker got through.
 - A frame that has failed alone isn't tried again until the next revision, unless it's trimmed off
   and put back.
+- Frames that are trimmed off and put back are queued again, even if they were rendered or are still
+  running, so a second worker may start one before the first delivers it.
 - A running frame that's trimmed off and put back stops waiting if its first batch delivers it. If it's
   running in two batches, the first of them to fail or be lost queues it again.
 - A render is kept if, when the report is taken, it's the stored picture of a frame in the shot's
   range, from the current revision. Batches that are still running aren't counted at all.
 - A late result is wasted as "revised before it arrived", even if its frame was trimmed off too.
   A failed or lost batch is wasted as that, even if its shot was revised or trimmed while it ran.
+- The old queue behaves as README.md and these notes describe it.
 - The old queue puts a failed or lost batch last. A late failure counts toward its three tries, and a
   lost batch doesn't. A revision or an extension gives dropped frames three more.
 - The old queue puts such a batch back even after a revision or an extension has queued its frames.
