@@ -5,7 +5,8 @@
    revision.
 2. A late result never replaces a newer one.
 3. Extending my shot queues exactly the added frames.
-4. No frame is forgotten: given time and a worker, each one is rendered or named as bad.
+4. No frame is forgotten: given time and a worker, each one is rendered or named as bad, unless its
+   shot is held.
 5. A bad frame doesn't take good ones with it, and a good frame is never blamed.
 6. My shot's preview, of frames scattered across it, is started before the rest of it. The rest doesn't
    wait for the preview to arrive, and a trim after the whole preview has started makes no other.
@@ -15,14 +16,21 @@
 10. My night gets the same answer whichever line ends it was saved with.
 11. A worker's leaving never changes when another's running batch ends, or the order in which the idle
     ones get work.
+12. With `--hold-after N`, my shot is held only if at least N different frames in its current range
+    really crash in its current revision.
+13. A held shot starts nothing, and never keeps another shot from an idle worker.
+14. A hold loses no frame: once I release my shot, each one is in time rendered or named as bad.
 
 Rules 1 to 7 are about the new tracker. The older queue breaks them, which is what the report shows.
+Rules 12 to 14 are about the new tracker too, since the older queue never holds.
 
 ## Other rules
-- At one moment, batches end first, then the events apply in the file's order, and then batches start.
+- At one moment, batches end first, in the order that their workers joined. Then the events apply in
+  the file's order, and then batches start.
 - A batch goes to the idle worker that joined first. A running batch is never canceled.
 - Both sides take shots in the order of first submission. The new tracker starts every preview first,
-  then failed and lost batches, and then the rest.
+  then failed and lost batches, and then the rest. It passes over a held shot, which has its old place
+  in that order when the hold ends.
 - A revision is previewed again, and so are an extension's added frames. A preview is made of real
   renders, which count toward finishing.
 - If a trim cuts off a preview frame that's still waiting, the preview is chosen again from the frames
@@ -35,6 +43,9 @@ Rules 1 to 7 are about the new tracker. The older queue breaks them, which is wh
   running, so a second worker may start one before the first delivers it.
 - A running frame that's trimmed off and put back stops waiting if its first batch delivers it. If it's
   running in two batches, the first of them to fail or be lost queues it again.
+- A strike is the whole batch that failed, including frames after the crash, and any that were trimmed
+  off and put back while it ran. Putting frames back doesn't restore a strike that a trim removed.
+- A shot whose hold was ended by a trim can be held again in the same revision, and gets another row.
 - A render is kept if, when the report is taken, it's the stored picture of a frame in the shot's
   range, from the current revision. Batches that are still running aren't counted at all.
 - A late result is wasted as "revised before it arrived", even if its frame was trimmed off too.
