@@ -10,9 +10,9 @@ pub fn Pictures.new() -> Pictures {
   Pictures { revisions: Map() }
 }
 
-// Keeps a rendered frame if it's newer than the one that's held, and returns whether it was.
+// Keeps a rendered frame if it's newer than the one that's stored, and returns whether it was.
 pub fn Pictures.offer(edit self, frame: Frame, revision: Revision) -> Bool {
-  claim result == not ((old @revisions).get(frame) is some(held) and held >= revision)
+  claim result == not ((old @revisions).get(frame) is some(source) and source >= revision)
   claim every other: Frame {
     if result and other == frame {
       @revisions.get(other) == revision
@@ -21,7 +21,7 @@ pub fn Pictures.offer(edit self, frame: Frame, revision: Revision) -> Bool {
     }
   }
 
-  if @revisions.get(frame) is some(held) and held >= revision { return false }
+  if @revisions.get(frame) is some(source) and source >= revision { return false }
   @revisions[frame] = revision
   true
 }

@@ -16,7 +16,7 @@ pub type Shot {
 }
   claim every frame: Frame { @running.has(frame) == @awaits(frame) }
 
-  // Nothing outside the range is queued, held or blamed.
+  // Nothing outside the range is queued, stored or blamed.
   claim every frame: Frame {
     if not @range.has(frame) {
       @backlog.times(frame) == 0
@@ -38,15 +38,15 @@ pub type Shot {
 
   // No picture is from a revision that's still to come, which would later pass for a current one.
   claim every frame: Frame {
-    if @pictures.revisions.get(frame) is some(held) { held <= @revision }
+    if @pictures.revisions.get(frame) is some(source) { source <= @revision }
   }
 
 pub spec fn Shot.queued(self, frame: Frame) -> Int { @backlog.times(frame) }
-pub spec fn Shot.held(self, frame: Frame) -> Revision? { @pictures.revisions.get(frame) }
+pub spec fn Shot.picture(self, frame: Frame) -> Revision? { @pictures.revisions.get(frame) }
 
 // The frame is rendered from the current revision, or named as bad.
 spec fn Shot.is_resolved(self, frame: Frame) -> Bool {
-  @held(frame) == @revision or @bad_frames.has(frame)
+  @picture(frame) == @revision or @bad_frames.has(frame)
 }
 
 // The frame is waiting, rendered from the current revision, or named as bad.
@@ -73,7 +73,7 @@ spec fn Shot.has_scattered_preview(self) -> Bool {
 pub fn Shot.new(range: Range) -> Shot {
   claim result.revision == 1 and result.range == range and result.bad_frames.is_empty()
   claim every frame: Frame { result.queued(frame) == Int(range.has(frame)) }
-  claim every frame: Frame { result.held(frame) is none }
+  claim every frame: Frame { result.picture(frame) is none }
   claim result.backlog.frames().size == range.size()
   claim result.has_scattered_preview() and result.backlog.previews.size <= 5
 
@@ -90,7 +90,7 @@ pub fn Shot.new(range: Range) -> Shot {
 }
 
 pub fn Shot.is_finished(self) -> Bool {
-  claim result == every frame in @range.first..=@range.last { @held(frame) == @revision }
+  claim result == every frame in @range.first..=@range.last { @picture(frame) == @revision }
 
   @pictures.are_complete(@range, @revision)
 }
@@ -117,7 +117,7 @@ pub fn Shot.trim(edit self, range: Range) {
   claim @range == range and @revision == old @revision
   claim every frame in range.first..=range.last {
     @queued(frame) == (old self).queued(frame)
-      and @held(frame) == (old self).held(frame)
+      and @picture(frame) == (old self).picture(frame)
       and @bad_frames.has(frame) == (old @bad_frames).has(frame)
   }
 
@@ -185,23 +185,23 @@ pub fn Shot.accept(edit self, revision: Revision, batch: [Frame]) -> List<Frame>
 
   // A late result never replaces a newer one.
   claim every frame: Frame {
-    if (old self).held(frame) is some(held) and held >= revision {
-      @held(frame) == held and not result.has(frame)
+    if (old self).picture(frame) is some(source) and source >= revision {
+      @picture(frame) == source and not result.has(frame)
     }
   }
 
   // A frame only gets a revision by being rendered from it.
   claim every frame: Frame {
     if result.has(frame) {
-      batch.has(frame) and @held(frame) == revision
+      batch.has(frame) and @picture(frame) == revision
     } else {
-      @held(frame) == (old self).held(frame)
+      @picture(frame) == (old self).picture(frame)
     }
   }
 
   // No result that's wanted is dropped.
   claim every frame in batch {
-    if @range.has(frame) { @held(frame) is some(held) and held >= revision }
+    if @range.has(frame) { @picture(frame) is some(source) and source >= revision }
   }
 
   claim @has_only_crossed_off(old self, Set.of(result))

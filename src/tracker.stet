@@ -115,8 +115,8 @@ pub Tracker is Scheduler {
 
     // A late result never replaces a newer one.
     claim every frame: Frame {
-      if (old @shots)[batch.shot].held(frame) is some(held) and held >= batch.revision {
-        @shots[batch.shot].held(frame) == held and not result.has(frame)
+      if (old @shots)[batch.shot].picture(frame) is some(source) and source >= batch.revision {
+        @shots[batch.shot].picture(frame) == source and not result.has(frame)
       }
     }
 
@@ -147,8 +147,9 @@ pub Tracker is Scheduler {
 
   fn calls_finished(self, name: Str) -> Bool {
     claim @shots.get(name) is some(shot)
-      and result
-        == every frame in shot.range.first..=shot.range.last { shot.held(frame) == shot.revision }
+      and result == every frame in shot.range.first..=shot.range.last {
+        shot.picture(frame) == shot.revision
+      }
 
     @shots[name].is_finished()
   }
