@@ -1,7 +1,8 @@
 // One shot in the new tracker: what artists' changes and workers' results do to it.
-import ./backlog { Backlog, BatchSize }
+import ./backlog { Backlog, BatchSize, Kind }
 import ./frames { Frame, Range, Revision, times_in }
 import ./pictures { Pictures }
+import ./strikes { StrikeLimit, Strikes }
 
 pub type Shot {
   pub readonly revision: Revision,
@@ -13,6 +14,9 @@ pub type Shot {
   // The frames that only a running batch accounts for. One that's trimmed off and put back is
   // queued afresh, and so no longer depends on the batch that had it.
   running: Set<Frame>,
+  // If this is none, holding is off and no strikes are kept.
+  pub readonly hold_after: StrikeLimit?,
+  pub readonly strikes: Strikes,
 }
   claim every frame: Frame { @running.has(frame) == @awaits(frame) }
 
@@ -41,6 +45,13 @@ pub type Shot {
     if @pictures.revisions.get(frame) is some(source) { source <= @revision }
   }
 
+  // Every strike is wholly in the range, and a batch that's rendered or lost is never one.
+  claim every _, strike in @strikes.batches {
+    every frame in strike { @range.has(frame) }
+  }
+  claim every method except [revise, trim, isolate] { identical(@strikes, old @strikes) }
+  claim every method { @hold_after == old @hold_after }
+
 pub spec fn Shot.queued(self, frame: Frame) -> Int { @backlog.times(frame) }
 pub spec fn Shot.picture(self, frame: Frame) -> Revision? { @pictures.revisions.get(frame) }
 
@@ -61,6 +72,13 @@ pub spec fn Shot.differs_only_in_backlog(self, other: Shot) -> Bool {
     and @range == other.range
     and identical(@pictures, other.pictures)
     and identical(@bad_frames, other.bad_frames)
+    and @hold_after == other.hold_after
+    and identical(@strikes, other.strikes)
+}
+
+// The backlog's stage, except that a held shot has nothing to start.
+pub spec fn Shot.stage(self) -> Int {
+  if @is_held() { 3 } else { @backlog.stage() }
 }
 
 // The waiting previews include both ends of the range, and the frames at each quarter of it.
@@ -70,12 +88,13 @@ spec fn Shot.has_scattered_preview(self) -> Bool {
   }
 }
 
-pub fn Shot.new(range: Range) -> Shot {
+pub fn Shot.new(range: Range, hold_after: StrikeLimit? = none) -> Shot {
   claim result.revision == 1 and result.range == range and result.bad_frames.is_empty()
   claim every frame: Frame { result.queued(frame) == Int(range.has(frame)) }
   claim every frame: Frame { result.picture(frame) is none }
   claim result.backlog.frames().size == range.size()
   claim result.has_scattered_preview() and result.backlog.previews.size <= 5
+  claim result.hold_after == hold_after and result.strikes.batches.is_empty()
 
   var waiting = Backlog()
   waiting.add(range.frames())
@@ -86,7 +105,18 @@ pub fn Shot.new(range: Range) -> Shot {
     backlog: waiting,
     bad_frames: Set(),
     running: Set(),
+    hold_after,
+    strikes: Strikes(),
   }
+}
+
+pub fn Shot.is_held(self) -> Bool {
+  @hold_after is some(limit) and @strikes.batches.size >= limit
+}
+
+// The kind of batch that the shot may start next.
+pub fn Shot.next_kind(self) -> Kind? {
+  if @is_held() { none } else { @backlog.next_kind() }
 }
 
 pub fn Shot.is_finished(self) -> Bool {
@@ -103,10 +133,12 @@ pub fn Shot.revise(edit self) {
   claim @has_scattered_preview() and @backlog.previews.size <= 5
   claim identical(@pictures, old @pictures)
   claim not @is_finished()
+  claim @strikes.batches.is_empty() and not @is_held()
 
   @revision += 1
   @bad_frames.clear()
   @running.clear()
+  @strikes = Strikes()
   @backlog = Backlog()
   @backlog.add(@range.frames())
 }
@@ -123,6 +155,16 @@ pub fn Shot.trim(edit self, range: Range) {
 
   claim @backlog.is_trim_of(old @backlog, range)
 
+  // Just the strikes that lose a frame are removed.
+  claim every key: Frame {
+    if (old @strikes).batches.get(key) is some(strike) and strike.all(frame => range.has(frame)) {
+      @strikes.batches.get(key) == strike
+    } else {
+      not @strikes.batches.has(key)
+    }
+  }
+
+  @strikes.remove_touching(@range.frames_outside(range))
   @backlog.trim(range)
   @pictures.trim(range)
   @bad_frames.retain(frame => range.has(frame))
@@ -154,6 +196,8 @@ pub fn Shot.extend(edit self, range: Range) {
 }
 
 pub fn Shot.next_batch(edit self, size: BatchSize) -> List<Frame> {
+  proved require not @is_held()
+
   claim every frame: Frame {
     @queued(frame) + times_in(result, frame) == (old self).queued(frame)
   }
@@ -286,7 +330,16 @@ pub fn Shot.isolate(edit self, revision: Revision, batch: [Frame]) {
 
   claim @revision == old @revision and @range == old @range and identical(@pictures, old @pictures)
 
+  claim if @hold_after is not none
+      and revision == @revision
+      and every frame in batch { @range.has(frame) } {
+    @strikes.follow_failure(old @strikes, batch)
+  } else {
+    identical(@strikes, old @strikes)
+  }
+
   if revision != @revision { return }
+  if @hold_after is not none and batch.all(frame => @range.has(frame)) { @strikes.consider(batch) }
 
   // The size before any trim is what counts, since the bad frame may be one that was trimmed off.
   if batch is [frame] {

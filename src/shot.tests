@@ -1,9 +1,9 @@
 fn span(first: Frame, last: Frame) -> Range { Range { first, last } }
 
-// Renders everything that's waiting, and returns the batches in order.
+// Renders everything that can start, and returns the batches in order.
 fn Shot.render_all(edit self, bad: [Frame]) -> List<List<Frame>> {
   var batches = List<List<Frame>>()
-  while @backlog.next_kind() is not none {
+  while @next_kind() is not none {
     batch = @next_batch(8)
     if batch.any(frame => bad.has(frame)) {
       @isolate(@revision, batch)
@@ -83,4 +83,56 @@ test "a lost batch is queued again whole" {
   running = shot.next_batch(8)
   shot.requeue(1, running)
   expect shot.render_all([]) == [[1, 2, 3, 4]]
+}
+
+// Frames 1 and 2 are its strikes, and 3 and 4 are waiting.
+fn held_shot() -> Shot {
+  var shot = Shot(span(1, 4), hold_after: 2)
+  expect shot.render_all([1, 2]) == [[1, 2, 3, 4], [1, 2], [1], [2]]
+  expect shot.is_held() and shot.backlog.frame_count() == 2
+  shot
+}
+
+test "one bad frame is one strike, however often it fails" {
+  var shot = Shot(span(1, 40), hold_after: 2)
+  _ = shot.render_all([each(1, 7, 40)])
+  expect not shot.is_held() and shot.pictures.revisions.size == 39
+}
+
+test "a revision ends a hold" {
+  var shot = held_shot()
+  shot.revise()
+  expect shot.render_all([]) == [[1, 2, 3, 4]]
+}
+
+test "a trim ends a hold only if it cuts a strike" {
+  var shot = held_shot()
+  shot.trim(span(1, 3))
+  expect shot.is_held()
+  shot.trim(span(2, 3))
+  shot.extend(span(1, 3))
+  expect shot.strikes.in_order() == [[2]] and not shot.is_held()
+}
+
+test "a held shot's added frames wait, even for their preview" {
+  var shot = held_shot()
+  shot.extend(span(1, 6))
+  expect shot.render_all([]).is_empty() and shot.backlog.frame_count() == 4
+}
+
+test "a batch is no strike if it's lost, from an old revision or partly trimmed off" {
+  var shot = Shot(span(1, 4), hold_after: 1)
+  lost = shot.next_batch(8)
+  shot.requeue(1, lost)
+  expect not shot.is_held()
+
+  late = shot.next_batch(8)
+  shot.revise()
+  shot.isolate(1, late)
+  expect not shot.is_held()
+
+  cut = shot.next_batch(8)
+  shot.trim(span(1, 3))
+  shot.isolate(2, cut)
+  expect not shot.is_held()
 }

@@ -6,26 +6,32 @@ import ./frames { Frame, times_in }
 import ./night { Change }
 import ./scheduler { Scheduler }
 import ./shot { Shot }
+import ./strikes { StrikeLimit }
 
-pub type Tracker { batch_size: BatchSize, shots: Map<Text, Shot>, agenda: Agenda }
+pub type Tracker {
+  batch_size: BatchSize,
+  hold_after: StrikeLimit?,
+  shots: Map<Text, Shot>,
+  agenda: Agenda,
+}
   // The agenda is never stale.
   claim is_agenda_of(@agenda, @shots)
 
 spec fn is_agenda_of(listed: Agenda, shots: Map<Text, Shot>) -> Bool {
   every at: Int, kind: Kind {
-    listed.lists(at, kind)
-      == (0 <= at < shots.size and shots.value_at(at).backlog.stage() == Int(kind))
+    listed.lists(at, kind) == (0 <= at < shots.size and shots.value_at(at).stage() == Int(kind))
   }
 }
 
-pub fn Tracker.new(batch_size: BatchSize) -> Tracker {
+pub fn Tracker.new(batch_size: BatchSize, hold_after: StrikeLimit? = none) -> Tracker {
   claim result.batch_size == batch_size and result.shots.is_empty()
+  claim result.hold_after == hold_after
 
-  Tracker { batch_size, shots: Map(), agenda: Agenda() }
+  Tracker { batch_size, hold_after, shots: Map(), agenda: Agenda() }
 }
 
 spec fn Tracker.changes_only(self, before: Tracker, name: Str) -> Bool {
-  @batch_size == before.batch_size and every other: Text {
+  @batch_size == before.batch_size and @hold_after == before.hold_after and every other: Text {
     other == name or identical(@shots.get(other), before.shots.get(other))
   }
 }
@@ -43,6 +49,7 @@ spec fn times_started(name: Str, frame: Frame) -> Int {
 spec fn Tracker.has_only_started(self, before: Tracker) -> Bool {
   @shots.keys() == before.shots.keys()
     and @batch_size == before.batch_size
+    and @hold_after == before.hold_after
     and every name, was in before.shots {
       @shots.get(name) is some(shot) and shot.differs_only_in_backlog(was) and every frame: Frame {
         shot.queued(frame) + times_started(name, frame) == was.queued(frame)
@@ -56,11 +63,17 @@ spec fn Tracker.differs_only_in_previews(self, before: Tracker) -> Bool {
   }
 }
 
+spec fn Tracker.leaves_held_shots(self, before: Tracker) -> Bool {
+  every name, was in before.shots {
+    if was.is_held() { @shots.get(name) is some(shot) and identical(shot, was) }
+  }
+}
+
 pub Tracker is Scheduler {
   // A change's bad frames are for the simulated workers alone. The tracker has to find them.
   fn apply(edit self, name: Str, change: Change) {
     claim @changes_only(old self, name) and @shots.has(name)
-    claim identical(@shots.get(name), changed((old @shots).get(name), change))
+    claim identical(@shots.get(name), changed((old @shots).get(name), change, @hold_after))
 
     // An extension queues exactly the added frames.
     claim if change is :extend(range) and (old @shots).get(name) is some(before) {
@@ -73,7 +86,7 @@ pub Tracker is Scheduler {
     }
 
     match change {
-      :submit(range, _) => @shots[name] = Shot(range)
+      :submit(range, _) => @shots[name] = Shot(range, @hold_after)
       :revise(_) => @shots[name].revise()
       :trim(range) => @shots[name].trim(range)
       :extend(range) => @shots[name].extend(range)
@@ -83,7 +96,7 @@ pub Tracker is Scheduler {
   }
 
   // Every shot's preview goes ahead of any shot's other work. Within a kind, shots go in the order
-  // that they were submitted, as in the older queue.
+  // that they were submitted, as in the older queue. A held shot is passed over.
   fn fill(edit self, edit pool: Pool) {
     claim before Pool.start(_, batch) {
       (old @shots).get(batch.shot) is some(shot) and batch.revision == shot.revision
@@ -95,14 +108,21 @@ pub Tracker is Scheduler {
 
     claim @has_only_started(old self)
 
-    // While any shot's preview is left waiting, nothing else has been started.
-    claim if any _, shot in @shots { shot.backlog.previews.size > 0 } {
+    // A held shot starts nothing, and its frames keep their places.
+    claim before Pool.start(_, batch) {
+      (old @shots).get(batch.shot) is some(shot) and not shot.is_held()
+    }
+
+    claim @leaves_held_shots(old self)
+
+    // While a preview that could start is left waiting, nothing else has been started.
+    claim if any _, shot in @shots { not shot.is_held() and shot.backlog.previews.size > 0 } {
       @differs_only_in_previews(old self)
     }
 
-    // No worker is left idle while a frame is waiting.
+    // No worker is left idle while a frame is waiting, unless its shot is held.
     claim last Pool.has_idle_worker returned false
-      or every _, shot in @shots { shot.backlog.next_kind() is none }
+      or every _, shot in @shots { shot.is_held() or shot.backlog.next_kind() is none }
 
     for kind in Kind.all {
       if not @start_all(kind, edit pool) { return }
@@ -165,23 +185,25 @@ pub Tracker is Scheduler {
 // Brings the agenda up to date after a change to one shot.
 fn relist(name: Str, shots: Map<Text, Shot>, edit listed: Agenda) {
   at = shots.position(name) else panic("the shot has been submitted")
-  listed.set(at, shots[name].backlog.next_kind())
+  listed.set(at, shots[name].next_kind())
 }
 
 // Starts every shot's batches of one kind. Returns false if it runs out of workers.
 fn Tracker.start_all(edit self, kind: Kind, edit pool: Pool) -> Bool {
   // No shot has anything more urgent.
-  proved require every _, shot in @shots { shot.backlog.stage() >= Int(kind) }
+  proved require every _, shot in @shots { shot.stage() >= Int(kind) }
 
   claim @has_only_started(old self)
   claim if kind == :preview { @differs_only_in_previews(old self) }
-  claim every _, shot in @shots { shot.backlog.stage() >= Int(kind) + Int(result) }
+  claim @leaves_held_shots(old self)
+  claim every _, shot in @shots { shot.stage() >= Int(kind) + Int(result) }
   claim result or last Pool.has_idle_worker returned false
 
   while @agenda.first(kind) is some(at) {
     invariant @has_only_started(old self)
     invariant if kind == :preview { @differs_only_in_previews(old self) }
-    invariant every _, shot in @shots { shot.backlog.stage() >= Int(kind) }
+    invariant @leaves_held_shots(old self)
+    invariant every _, shot in @shots { shot.stage() >= Int(kind) }
     invariant is_agenda_of(@agenda, @shots)
 
     name = copy @shots.key_at(at)
@@ -197,6 +219,7 @@ fn Tracker.start_all(edit self, kind: Kind, edit pool: Pool) -> Bool {
 fn start_batches(name: Str, edit shot: Shot, kind: Kind, size: BatchSize, edit pool: Pool) -> Bool {
   claim before Shot.next_batch(from, _) { from.backlog.stage() == Int(kind) }
   claim shot.differs_only_in_backlog(old shot)
+  claim if (old shot).is_held() { identical(shot, old shot) }
   claim every other: Text, frame: Frame {
     times_started(other, frame)
       == if other == name { (old shot).queued(frame) - shot.queued(frame) } else { 0 }
@@ -204,13 +227,9 @@ fn start_batches(name: Str, edit shot: Shot, kind: Kind, size: BatchSize, edit p
 
   claim if kind == :preview { shot.backlog.differs_only_in_previews(old shot.backlog) }
   claim shot.backlog.stage() >= (old shot).backlog.stage()
-  claim if result {
-    shot.backlog.stage() != Int(kind)
-  } else {
-    last Pool.has_idle_worker returned false
-  }
+  claim if result { shot.stage() != Int(kind) } else { last Pool.has_idle_worker returned false }
 
-  while shot.backlog.next_kind() == kind {
+  while shot.next_kind() == kind {
     if not pool.has_idle_worker() { return false }
     frames = shot.next_batch(size)
     pool.start(Batch { shot: name, revision: shot.revision, frames })
@@ -221,8 +240,8 @@ fn start_batches(name: Str, edit shot: Shot, kind: Kind, size: BatchSize, edit p
 
 // What a change and a result do to a shot by itself. These two carry all that's proved of a Shot
 // over to the tracker's claims. Don't call them from the code that they check.
-fn changed(before: Shot?, change: Change) -> Shot? {
-  if change is :submit(range, _) { return Shot(range) }
+fn changed(before: Shot?, change: Change, hold_after: StrikeLimit?) -> Shot? {
+  if change is :submit(range, _) { return Shot(range, hold_after) }
   var shot = copy try before
   match change {
     :submit(_, _) => {}
