@@ -12,8 +12,9 @@ Building needs Go 1.23 or later and a C compiler. Keep the `.foreign` folder bes
     tmp/wrongframes --batch-size 4 --batches < examples/monsoon.night
 
 The first run prints [this report](examples/monsoon.report). `--batch-size` is 8 unless you set it,
-and `--batches` lists every batch that ended. The exit code is 0 after a report, 1 for a mistake in
-the night, 2 for a wrong option or an unreadable file, and 3 if output was lost.
+`--batches` lists every batch that ended, and `--hold-after N` [sets crashing shots aside](#holds).
+The exit code is 0 after a report, 1 for a mistake in the night, 2 for a wrong option or an unreadable
+file, and 3 if output was lost.
 
 ## A night
 
@@ -49,6 +50,26 @@ one is a mistake, which is reported with its line number before any of the night
 A night of 500 workers, 2,000 shots and 480,000 frames takes under two seconds, and the time grows
 with the number of batches. A frame needs about 200 bytes of memory, and nothing limits the night's
 total: ten million took 35 seconds and 2 GB.
+
+## Holds
+
+With `--hold-after N`, where N is a whole number of at least 1, the new tracker holds a shot while it
+has N or more strikes. Without the option nothing is held, and the old queue never holds.
+
+A strike is a failed batch that counts against its shot. A failure is considered only if, when it ends,
+its revision is current and all its frames are in the range. If it shares no frame with a strike, it's
+a new one. If all its frames are in one strike, it takes that one's place. Otherwise it changes nothing.
+A lost batch is never a strike.
+
+A held shot starts nothing, not even a preview. Its frames keep their places and count as waiting. Its
+running batches end as usual, and can add strikes.
+- `revise` clears the strikes.
+- `trim` removes every strike that loses a frame, which may end the hold.
+- `extend` queues the added frames, and leaves the strikes alone.
+
+The report then has a `Holds` table, with a row for each hold in the order that they began: the shot
+and its revision, when the hold began and ended, what ended it, and the strikes that it began with, as
+in `1 | 3 | 5 7 9`. A shot that's still held has `-` for its end, and says `held` in `Shots`.
 
 ## What's proved
 

@@ -1,4 +1,4 @@
-// wrongframes [--batch-size N] [--batches] [NIGHT]
+// wrongframes [--batch-size N] [--hold-after N] [--batches] [NIGHT]
 //
 // Plays one night's events against the older Go queue and the new tracker, and compares them.
 import cli
@@ -8,12 +8,14 @@ import ./farm { Queue }
 import ./night
 import ./replay
 import ./report
+import ./strikes { StrikeLimit }
 import ./tracker { Tracker }
 
 // Replays a night of rendering with the old queue and the new tracker, and compares them.
 data Options {
   file: cli.File?,            // the night's events, or else standard input
   batch_size: BatchSize = 8,  // the most frames that a worker takes at once
+  hold_after: StrikeLimit?,   // set a shot aside while it has this many strikes
   batches: Bool,              // list every batch before the report
 }
 
@@ -30,9 +32,10 @@ fn main() -> u8 {
   }
 
   older = replay.run(events, Queue.open(options.batch_size))
-  newer = replay.run(events, Tracker(options.batch_size))
+  newer = replay.run(events, Tracker(options.batch_size, options.hold_after))
   listing = if options.batches { report.batches(older, newer) } else { "" }
-  io.write_stdout(listing + report.comparison(older, newer)) catch e {
+  summary = report.comparison(older, newer, shows_holds: options.hold_after is not none)
+  io.write_stdout(listing + summary) catch e {
     return io.report(3, "wrongframes: the output is incomplete: {e}")
   }
 

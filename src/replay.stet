@@ -1,6 +1,6 @@
 // Plays a night's events against one scheduler, with a Go pool of its own.
 import ./farm { Attempt, Pool, Seconds }
-import ./frames { Frame }
+import ./frames { Frame, Revision }
 import ./ledger { Ledger }
 import ./night { Change, Night }
 import ./scheduler { Scheduler }
@@ -8,11 +8,28 @@ import ./scheduler { Scheduler }
 // How many of a shot's frames were waiting just before a change to it, and just after.
 pub data Effect { at: Seconds, shot: Text, change: Change, before: Int, after: Int }
 
-pub data ShotResult { ledger: Ledger, is_called_finished: Bool, bad_frames: List<Frame> }
+pub type EndedBy = revise | trim
+pub data HoldEnd { at: Seconds, by: EndedBy }
+
+pub data Hold {
+  shot: Text,
+  revision: Revision,
+  from: Seconds,
+  strikes: List<List<Frame>>,  // As they were when the hold began.
+  end: HoldEnd? = none,
+}
+
+pub data ShotResult {
+  ledger: Ledger,
+  is_called_finished: Bool,
+  is_held: Bool,
+  bad_frames: List<Frame>,
+}
 
 pub data Run {
   effects: List<Effect>,
   attempts: List<Attempt>,  // In the order that they ended.
+  holds: List<Hold>,        // In the order that they began.
   shots: Map<Text, ShotResult>,
 }
 
@@ -23,6 +40,8 @@ type Replay<S: Scheduler> {
   ledgers: Map<Text, Ledger> = Map(),
   effects: List<Effect> = [],
   attempts: List<Attempt> = [],
+  holds: List<Hold> = [],
+  open_holds: Map<Text, Size> = Map(),  // Each held shot's position in `holds`.
 }
   claim every attempt in @attempts { @ledgers.has(attempt.batch.shot) }
   claim every name, ledger in @ledgers { ledger.renders == renders_of(name, @attempts) }
@@ -58,11 +77,17 @@ pub fn run<S: Scheduler>(night: Night, take scheduler: S) -> Run {
     shots[name] = ShotResult {
       ledger,
       is_called_finished: replay.scheduler.calls_finished(name),
+      is_held: replay.scheduler.is_held(name),
       bad_frames: replay.scheduler.bad_frames(name),
     }
   }
 
-  Run { effects: take replay.effects, attempts: take replay.attempts, shots }
+  Run {
+    effects: take replay.effects,
+    attempts: take replay.attempts,
+    holds: take replay.holds,
+    shots,
+  }
 }
 
 // Batches that end at the deadline are taken in. None starts then, since more events may follow at
@@ -91,6 +116,7 @@ fn Replay.record(edit self, take attempt: Attempt) {
 
   stored = @scheduler.settle(attempt.batch, attempt.outcome)
   @ledgers[attempt.batch.shot].record(attempt, Set.of(stored))
+  if attempt.outcome == :failed { @note_hold_start(attempt.batch.shot) }
   @attempts.push(attempt)
 }
 
@@ -108,7 +134,25 @@ fn Replay.change(edit self, shot: Str, change: Change) {
     :trim(range) | :extend(range) => @ledgers[shot].set_range(range)
   }
 
+  if change is :revise(_) { @note_hold_end(shot, :revise) }
+  if change is :trim(_) { @note_hold_end(shot, :trim) }
+
   if change is :submit(_, bad_frames) | :revise(bad_frames) {
     @pool.break_frames(shot, @ledgers[shot].revision, bad_frames)
   }
+}
+
+// Records a hold, if the shot has just become held.
+fn Replay.note_hold_start(edit self, shot: Str) {
+  if not @scheduler.is_held(shot) or @open_holds.has(shot) { return }
+  @open_holds[shot] = @holds.size
+  revision = @ledgers[shot].revision
+  @holds.push(Hold { shot, revision, from: @now, strikes: @scheduler.strikes(shot) })
+}
+
+// Records the end of the shot's hold, if it has just stopped being held.
+fn Replay.note_hold_end(edit self, shot: Str, by: EndedBy) {
+  if @scheduler.is_held(shot) { return }
+  position = @open_holds.swap_remove(shot) else return
+  @holds[position].end = HoldEnd { at: @now, by }
 }

@@ -5,13 +5,11 @@ import ./ledger { Ledger, Waste }
 import ./night { time_text }
 import ./replay { Effect, Run, ShotResult }
 
-pub fn comparison(older: Run, newer: Run) -> Text {
-  [
-    changes(older, newer),
-    shots(older, newer),
-    renders(older, newer),
-    disagreements(older, newer),
-  ].join("\n")
+pub fn comparison(older: Run, newer: Run, shows_holds: Bool) -> Text {
+  var sections: List<Text> = [changes(older, newer)]
+  if shows_holds { sections.push(holds(newer)) }
+  sections += [shots(older, newer), renders(older, newer), disagreements(older, newer)]
+  sections.join("\n")
 }
 
 pub fn batches(older: Run, newer: Run) -> Text {
@@ -72,6 +70,21 @@ fn changes(older: Run, newer: Run) -> Text {
 
 fn waiting(effect: Effect) -> Text { "{effect.before} -> {effect.after}" }
 
+fn holds(run: Run) -> Text {
+  var rows = List<List<Text>>()
+  for hold in run.holds {
+    rows.push([
+      "{hold.shot} v{hold.revision}",
+      time_text(hold.from),
+      if hold.end is some(end) { time_text(end.at) } else { "-" },
+      if hold.end is some(end) { end.by.name } else { "-" },
+      hold.strikes.map(strike => frame_list(strike)).join(" | "),
+    ])
+  }
+
+  section("Holds", ["shot", "from", "until", "ended by", "strikes"], rows)
+}
+
 fn shots(older: Run, newer: Run) -> Text {
   var rows = List<List<Text>>()
   for name, in_older in older.shots {
@@ -93,11 +106,12 @@ fn shots(older: Run, newer: Run) -> Text {
 // What the scheduler says of a shot, and what the ledger found.
 fn verdict(shot: ShotResult) -> Text {
   lacking = shot.ledger.lacking()
+  state = if shot.is_held { "held" } else { "unfinished" }
   match (shot.is_called_finished, lacking) {
     (true, 0) => "finished"
     (true, _) => "finished, {lacking} from the WRONG VERSION"
-    (false, 0) => "unfinished, though none is lacking"
-    (false, _) => "unfinished, {lacking} lacking{blame(shot)}"
+    (false, 0) => "{state}, though none is lacking"
+    (false, _) => "{state}, {lacking} lacking{blame(shot)}"
   }
 }
 

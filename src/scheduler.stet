@@ -6,7 +6,7 @@ import ./night { Change }
 pub trait Scheduler {
   apply(edit self, name: Str, change: Change)
 
-  // Starts batches until there's no idle worker, or nothing is waiting.
+  // Starts batches until there's no idle worker, or only held shots have frames waiting.
   fill(edit self, edit pool: Pool)
 
   // Takes a batch that has ended, and returns the frames whose pictures are to be stored.
@@ -17,6 +17,11 @@ pub trait Scheduler {
 
   // The frames that it has found to be bad, in order.
   bad_frames(self, name: Str) -> List<Frame>
+
+  is_held(self, name: Str) -> Bool
+
+  // The failed batches that count against the shot, in order.
+  strikes(self, name: Str) -> List<List<Frame>>
 }
 
 pub Queue is Scheduler {
@@ -36,4 +41,8 @@ pub Queue is Scheduler {
 
   // It never finds out which frame of a batch was at fault.
   fn bad_frames(self, _name: Str) -> List<Frame> { [] }
+
+  // It never holds a shot.
+  fn is_held(self, _name: Str) -> Bool { false }
+  fn strikes(self, _name: Str) -> List<List<Frame>> { [] }
 }

@@ -180,6 +180,9 @@ pub Tracker is Scheduler {
 
     @shots[name].bad_frames.keys().sorted()
   }
+
+  fn is_held(self, name: Str) -> Bool { @shots[name].is_held() }
+  fn strikes(self, name: Str) -> List<List<Frame>> { @shots[name].strikes.in_order() }
 }
 
 // Brings the agenda up to date after a change to one shot.
