@@ -33,6 +33,7 @@ one is a mistake, which is reported with its line number before any of the night
 | `0:30 revise fort bad 1013 1020` | Its next revision. Frames after an optional `bad`, here or in `submit`, crash the renderer in that revision. Neither side is told which they are. |
 | `1:00 trim fort 1001-1040` | The range shrinks. |
 | `2:00 extend fort 991-1060` | The range grows. |
+| `2:00 release fort` | Any [hold](#holds) on the shot ends, and none begins until its next revision. |
 | `3:00 leave kaveri` | A worker leaves, and its batch is lost. |
 | `8:00 end` | The report is taken now. Without this, each side runs until its workers are idle. |
 
@@ -54,7 +55,8 @@ total: ten million took 35 seconds and 2 GB.
 ## Holds
 
 With `--hold-after N`, where N is a whole number of at least 1, the new tracker holds a shot while it
-has N or more strikes. Without the option nothing is held, and the old queue never holds.
+has N or more strikes and isn't released. Without the option nothing is held, and a release does
+nothing. The old queue never holds.
 
 A strike is a failed batch that counts against its shot. A failure is considered only if, when it ends,
 its revision is current and all its frames are in the range. If it shares no frame with a strike, it's
@@ -63,9 +65,11 @@ A lost batch is never a strike.
 
 A held shot starts nothing, not even a preview. Its frames keep their places and count as waiting. Its
 running batches end as usual, and can add strikes.
-- `revise` clears the strikes.
+- `revise` clears the strikes, and any release.
 - `trim` removes every strike that loses a frame, which may end the hold.
 - `extend` queues the added frames, and leaves the strikes alone.
+- `release` lets the shot carry on where it stopped, whatever its strikes, until its next revision. It
+  may come before a hold, or twice, and has no row in the table of changes.
 
 The report then has a `Holds` table, with a row for each hold in the order that they began: the shot
 and its revision, when the hold began and ended, what ended it, and the strikes that it began with, as

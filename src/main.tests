@@ -559,3 +559,88 @@ test "a batch that fails during a hold is a strike, so the hold outlasts a trim"
       == CommandResult { stdout: "{expected}\n" }
   })
 }
+
+test "a release ends a hold or forestalls one, until the next revision" with scenarios {
+  input = """
+    0:00 join a 60
+    0:00 submit s 1-5 bad 1 2
+    0:00 submit t 1-5 bad 1 2
+    0:00 release t
+    0:20 release s
+    0:30 revise s bad 1 2
+    """
+  expected = """
+    Frames waiting before and after each change
+    time     shot  change  old     new
+    0:30:00  s     revise  0 -> 5  0 -> 5
+
+    Holds
+    shot  from     until    ended by  strikes
+    s v1  0:05:00  0:20:00  release   1 | 2
+    s v2  0:34:00  -        -         1 | 2
+
+    Shots
+    shot  current  old waste  new waste  old                    new
+    s     v2 1-5           6         11  unfinished, 5 lacking  held, 5 lacking (bad: 1 2)
+    t     v1 1-5           3          4  unfinished, 5 lacking  unfinished, 2 lacking (bad: 1 2)
+
+    Renders
+                                    old  new
+    made                              9   18
+    kept                              0    3
+    wasted                            9   15
+      revised after it arrived        0    3
+      revised before it arrived       0    0
+      overwritten by a late result    0    0
+      trimmed off                     0    0
+      already rendered                0    0
+      in a failed batch               9   12
+      lost with a worker              0    0
+
+    Only the old queue calls finished: (none)
+    Only the new tracker calls finished: (none)
+    """
+  with_tool(() => {
+    expect run_command("--hold-after 2", input: input) == CommandResult { stdout: "{expected}\n" }
+  })
+}
+
+test "a release before its shot is submitted is a mistake" with scenarios {
+  input = "0:00 join a 60\n0:00 release s\n0:00 submit s 1-5\n"
+  args = each("--hold-after 2", "")
+  with_tool(() => {
+    expect run_command(args, input: input) == CommandResult {
+      exit_code: 1,
+      stderr: "wrongframes: line 2: that shot hasn't been submitted\n",
+    }
+  })
+}
+
+test "without --hold-after, a release changes nothing" with scenarios {
+  input = monsoon_night.replace("2:10 leave", "1:00 release crowd_040\n2:10 leave")
+  expect input != monsoon_night
+  with_tool(() => {
+    expect run_command("--batches", input: input) == run_command("--batches monsoon.night")
+  })
+}
+
+test "holds that begin together go by their workers, and one that ends at once has a row"
+    with scenarios {
+  input = """
+    0:00 join a 30
+    0:00 join b 60
+    0:00 submit rain 1-1
+    0:00 submit fort 1-2 bad 1
+    0:00 submit diya 1-2 bad 1
+    0:01 release fort
+    """
+  rows = """
+    Holds
+    shot     from     until    ended by  strikes
+    diya v1  0:01:00  -        -         1 2
+    fort v1  0:01:00  0:01:00  release   1 2
+    """
+  with_tool(() => {
+    expect run_command("--hold-after 1", input: input).stdout.contains("\n\n{rows}\n\nShots\n")
+  })
+}

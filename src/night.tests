@@ -8,6 +8,7 @@ test "every kind of event is read" {
     1:00 trim किला 2-9
     1:00 extend किला 2-12
     2:00 leave blade
+    2:00 release किला
     25:00 end
     """)
   expect night.end == 90_000
@@ -18,6 +19,7 @@ test "every kind of event is read" {
     Event { at: 3600, action: :change("किला", :trim(Range { first: 2, last: 9 })) },
     Event { at: 3600, action: :change("किला", :extend(Range { first: 2, last: 12 })) },
     Event { at: 7200, action: :leave("blade") },
+    Event { at: 7200, action: :release("किला") },
   ]
 }
 
@@ -35,6 +37,8 @@ test "a mistake is refused, with its line number" {
     ("0:59:59 end", Problem.out_of_order),
     ("1:00", Problem.bad_event),
     ("1:00 trim fort 5-9 bad 6", Problem.bad_event),
+    ("1:00 release", Problem.bad_event),
+    ("1:00 release fort now", Problem.bad_event),
     ("1:00 join other 0", Problem.bad_speed),
     ("1:00 extend fort 5-4294967296", Problem.bad_frame),
     ("1:00 trim fort 9-5", Problem.bad_range),
@@ -44,6 +48,7 @@ test "a mistake is refused, with its line number" {
     ("1:00 leave other", Problem.worker_absent),
     ("1:00 submit fort 1-2", Problem.shot_known),
     ("1:00 revise river", Problem.shot_unknown),
+    ("1:00 release river", Problem.shot_unknown),
     ("1:00 trim fort 4-8", Problem.trim_adds),
     ("1:00 trim fort 5-900000", Problem.trim_adds),
     ("1:00 extend fort 6-20", Problem.extend_removes),

@@ -8,7 +8,7 @@ import ./scheduler { Scheduler }
 // How many of a shot's frames were waiting just before a change to it, and just after.
 pub data Effect { at: Seconds, shot: Text, change: Change, before: Int, after: Int }
 
-pub type EndedBy = revise | trim
+pub type EndedBy = revise | trim | release
 pub data HoldEnd { at: Seconds, by: EndedBy }
 
 pub data Hold {
@@ -64,6 +64,7 @@ pub fn run<S: Scheduler>(night: Night, take scheduler: S) -> Run {
       :join(worker, seconds_per_frame) => replay.pool.join(worker, seconds_per_frame)
       :leave(worker) => if replay.pool.leave(worker) is some(lost) { replay.record(lost) }
       :change(shot, change) => replay.change(shot, change)
+      :release(shot) => replay.release(shot)
     }
   }
 
@@ -140,6 +141,11 @@ fn Replay.change(edit self, shot: Str, change: Change) {
   if change is :submit(_, bad_frames) | :revise(bad_frames) {
     @pool.break_frames(shot, @ledgers[shot].revision, bad_frames)
   }
+}
+
+fn Replay.release(edit self, shot: Str) {
+  @scheduler.release(shot)
+  @note_hold_end(shot, :release)
 }
 
 // Records a hold, if the shot has just become held.

@@ -18,6 +18,9 @@ pub trait Scheduler {
   // The frames that it has found to be bad, in order.
   bad_frames(self, name: Str) -> List<Frame>
 
+  // Keeps the shot from being held until its next revision.
+  release(edit self, name: Str)
+
   is_held(self, name: Str) -> Bool
 
   // The failed batches that count against the shot, in order.
@@ -43,6 +46,7 @@ pub Queue is Scheduler {
   fn bad_frames(self, _name: Str) -> List<Frame> { [] }
 
   // It never holds a shot.
+  fn release(edit self, _name: Str) {}
   fn is_held(self, _name: Str) -> Bool { false }
   fn strikes(self, _name: Str) -> List<List<Frame>> { [] }
 }

@@ -17,6 +17,7 @@ pub type Shot {
   // If this is none, holding is off and no strikes are kept.
   pub readonly hold_after: StrikeLimit?,
   pub readonly strikes: Strikes,
+  pub readonly is_released: Bool,
 }
   claim every frame: Frame { @running.has(frame) == @awaits(frame) }
 
@@ -50,6 +51,9 @@ pub type Shot {
     every frame in strike { @range.has(frame) }
   }
   claim every method except [revise, trim, isolate] { identical(@strikes, old @strikes) }
+
+  // A release lasts until the next revision.
+  claim every method except [revise, release] { @is_released == old @is_released }
   claim every method { @hold_after == old @hold_after }
 
 pub spec fn Shot.queued(self, frame: Frame) -> Int { @backlog.times(frame) }
@@ -74,6 +78,7 @@ pub spec fn Shot.differs_only_in_backlog(self, other: Shot) -> Bool {
     and identical(@bad_frames, other.bad_frames)
     and @hold_after == other.hold_after
     and identical(@strikes, other.strikes)
+    and @is_released == other.is_released
 }
 
 // The backlog's stage, except that a held shot has nothing to start.
@@ -95,6 +100,7 @@ pub fn Shot.new(range: Range, hold_after: StrikeLimit? = none) -> Shot {
   claim result.backlog.frames().size == range.size()
   claim result.has_scattered_preview() and result.backlog.previews.size <= 5
   claim result.hold_after == hold_after and result.strikes.batches.is_empty()
+  claim not result.is_released
 
   var waiting = Backlog()
   waiting.add(range.frames())
@@ -107,11 +113,12 @@ pub fn Shot.new(range: Range, hold_after: StrikeLimit? = none) -> Shot {
     running: Set(),
     hold_after,
     strikes: Strikes(),
+    is_released: false,
   }
 }
 
 pub fn Shot.is_held(self) -> Bool {
-  @hold_after is some(limit) and @strikes.batches.size >= limit
+  @hold_after is some(limit) and @strikes.batches.size >= limit and not @is_released
 }
 
 // The kind of batch that the shot may start next.
@@ -133,12 +140,13 @@ pub fn Shot.revise(edit self) {
   claim @has_scattered_preview() and @backlog.previews.size <= 5
   claim identical(@pictures, old @pictures)
   claim not @is_finished()
-  claim @strikes.batches.is_empty() and not @is_held()
+  claim @strikes.batches.is_empty() and not @is_released and not @is_held()
 
   @revision += 1
   @bad_frames.clear()
   @running.clear()
   @strikes = Strikes()
+  @is_released = false
   @backlog = Backlog()
   @backlog.add(@range.frames())
 }
@@ -193,6 +201,17 @@ pub fn Shot.extend(edit self, range: Range) {
   added = range.frames_outside(@range)
   @range = range
   @backlog.add(added)
+}
+
+// Nothing else has changed, so the shot carries on where it stopped.
+pub spec fn Shot.is_release_of(self, before: Shot) -> Bool {
+  identical(self, Shot { ..before, is_released: true })
+}
+
+pub fn Shot.release(edit self) {
+  claim @is_release_of(old self) and not @is_held()
+
+  @is_released = true
 }
 
 pub fn Shot.next_batch(edit self, size: BatchSize) -> List<Frame> {

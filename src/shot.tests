@@ -105,6 +105,15 @@ test "a revision ends a hold" {
   expect shot.render_all([]) == [[1, 2, 3, 4]]
 }
 
+test "a released shot carries on where it stopped, and can be held in its next revision" {
+  var shot = held_shot()
+  for _ in 0..each(1, 2) { shot.release() }
+  expect shot.render_all([1, 2, 3]) == [[3, 4], [3], [4]]
+  shot.revise()
+  _ = shot.render_all([1, 2])
+  expect shot.is_held()
+}
+
 test "a trim ends a hold only if it cuts a strike" {
   var shot = held_shot()
   shot.trim(span(1, 3))

@@ -181,6 +181,14 @@ pub Tracker is Scheduler {
     @shots[name].bad_frames.keys().sorted()
   }
 
+  fn release(edit self, name: Str) {
+    claim @changes_only(old self, name)
+    claim @shots[name].is_release_of((old @shots)[name]) and not @shots[name].is_held()
+
+    @shots[name].release()
+    relist(name, @shots, edit @agenda)
+  }
+
   fn is_held(self, name: Str) -> Bool { @shots[name].is_held() }
   fn strikes(self, name: Str) -> List<List<Frame>> { @shots[name].strikes.in_order() }
 }
