@@ -116,8 +116,8 @@ fn Replay.record(edit self, take attempt: Attempt) {
   claim @attempts == old @attempts + [old attempt]
 
   stored = @scheduler.settle(attempt.batch, attempt.outcome)
-  @ledgers[attempt.batch.shot].record(attempt, Set.of(stored))
   if attempt.outcome == :failed { @note_hold_start(attempt.batch.shot) }
+  @ledgers[attempt.batch.shot].record(attempt, Set.of(stored))
   @attempts.push(attempt)
 }
 

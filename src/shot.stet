@@ -2,7 +2,7 @@
 import ./backlog { Backlog, BatchSize, Kind }
 import ./frames { Frame, Range, Revision, times_in }
 import ./pictures { Pictures }
-import ./strikes { StrikeLimit, Strikes }
+import ./strikes { StrikeLimit, Strikes, one_crash_per_strike }
 
 pub type Shot {
   pub readonly revision: Revision,
@@ -118,7 +118,21 @@ pub fn Shot.new(range: Range, hold_after: StrikeLimit? = none) -> Shot {
 }
 
 pub fn Shot.is_held(self) -> Bool {
+  claim result
+    == (not @is_released and @hold_after is some(limit) and limit <= @strikes.batches.size)
+
   @hold_after is some(limit) and @strikes.batches.size >= limit and not @is_released
+}
+
+// A shot is held only if enough different frames in its range crash. That needs each strike to have
+// a crashing frame, which is so after a revision, and which `trim` and `isolate` claim to keep so.
+pub proof fn hold_is_deserved(shot: Shot, crashing: Set<Frame>) {
+  require shot.strikes.are_due_to(crashing.keys()), shot.is_held()
+
+  claim shot.hold_after is some(limit)
+    and crashing.keys().count(frame => shot.range.has(frame)) >= limit
+
+  one_crash_per_strike(shot.strikes, crashing.keys().filter(frame => shot.range.has(frame)))
 }
 
 // The kind of batch that the shot may start next.
@@ -172,7 +186,16 @@ pub fn Shot.trim(edit self, range: Range) {
     }
   }
 
-  @strikes.remove_touching(@range.frames_outside(range))
+  claim every crashing: List<Frame> {
+    if (old @strikes).are_due_to(crashing) { @strikes.are_due_to(crashing) }
+  }
+
+  cut = @range.frames_outside(range)
+  prove every frame: Frame {
+    cut.has(frame) == (@range.has(frame) and not range.has(frame))
+  }
+
+  @strikes.remove_touching(cut)
   @backlog.trim(range)
   @pictures.trim(range)
   @bad_frames.retain(frame => range.has(frame))
@@ -355,6 +378,12 @@ pub fn Shot.isolate(edit self, revision: Revision, batch: [Frame]) {
     @strikes.follow_failure(old @strikes, batch)
   } else {
     identical(@strikes, old @strikes)
+  }
+
+  claim every crashing: List<Frame> {
+    if (old @strikes).are_due_to(crashing) and any frame in batch { crashing.has(frame) } {
+      @strikes.are_due_to(crashing)
+    }
   }
 
   if revision != @revision { return }

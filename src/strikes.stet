@@ -101,3 +101,29 @@ fn Strikes.remove_owner_of(edit self, frame: Frame) {
 pub fn Strikes.in_order(self) -> List<List<Frame>> {
   @batches.map((_, strike) => strike.sorted()).sorted()
 }
+
+// Each strike has one of the frames that crash.
+pub spec fn Strikes.are_due_to(self, crashing: [Frame]) -> Bool {
+  every _, strike in @batches { overlap(strike, crashing) }
+}
+
+spec fn culprit(strike: [Frame], crashing: [Frame]) -> Frame? {
+  claim if overlap(strike, crashing) {
+    result is some(frame) and strike.has(frame) and crashing.has(frame)
+  }
+
+  strike[try strike.find_where(frame => crashing.has(frame))]
+}
+
+// No crashing frame is counted twice.
+pub proof fn one_crash_per_strike(strikes: Strikes, crashing: [Frame]) {
+  require strikes.are_due_to(crashing)
+
+  claim strikes.batches.size <= crashing.size
+
+  pigeonhole(
+    strikes.batches.keys(),
+    key => culprit(strikes.batches.get(key) else [], crashing) else 0,
+    crashing,
+  )
+}

@@ -125,6 +125,8 @@ pub Tracker is Scheduler {
       or every _, shot in @shots { shot.is_held() or shot.backlog.next_kind() is none }
 
     for kind in Kind.all {
+      invariant @has_only_started(old self)
+
       if not @start_all(kind, edit pool) { return }
     }
   }
@@ -204,6 +206,12 @@ fn Tracker.start_all(edit self, kind: Kind, edit pool: Pool) -> Bool {
   // No shot has anything more urgent.
   proved require every _, shot in @shots { shot.stage() >= Int(kind) }
 
+  claim before Pool.start(_, batch) {
+    (old @shots).get(batch.shot) is some(shot)
+      and batch.revision == shot.revision
+      and not shot.is_held()
+  }
+
   claim @has_only_started(old self)
   claim if kind == :preview { @differs_only_in_previews(old self) }
   claim @leaves_held_shots(old self)
@@ -218,6 +226,7 @@ fn Tracker.start_all(edit self, kind: Kind, edit pool: Pool) -> Bool {
     invariant is_agenda_of(@agenda, @shots)
 
     name = copy @shots.key_at(at)
+    prove (old @shots).get(name) is some(was) and @shots[name].differs_only_in_backlog(was)
     has_started_all = start_batches(name, edit @shots[name], kind, @batch_size, edit pool)
     relist(name, @shots, edit @agenda)
     if not has_started_all { return false }
@@ -229,6 +238,10 @@ fn Tracker.start_all(edit self, kind: Kind, edit pool: Pool) -> Bool {
 // The same, for one shot.
 fn start_batches(name: Str, edit shot: Shot, kind: Kind, size: BatchSize, edit pool: Pool) -> Bool {
   claim before Shot.next_batch(from, _) { from.backlog.stage() == Int(kind) }
+  claim before Pool.start(_, batch) {
+    batch.shot == name and batch.revision == (old shot).revision and not (old shot).is_held()
+  }
+
   claim shot.differs_only_in_backlog(old shot)
   claim if (old shot).is_held() { identical(shot, old shot) }
   claim every other: Text, frame: Frame {
@@ -241,6 +254,8 @@ fn start_batches(name: Str, edit shot: Shot, kind: Kind, size: BatchSize, edit p
   claim if result { shot.stage() != Int(kind) } else { last Pool.has_idle_worker returned false }
 
   while shot.next_kind() == kind {
+    invariant shot.differs_only_in_backlog(old shot)
+
     if not pool.has_idle_worker() { return false }
     frames = shot.next_batch(size)
     pool.start(Batch { shot: name, revision: shot.revision, frames })
