@@ -46,6 +46,7 @@ Rules 12 to 14 are about the new tracker too, since the older queue never holds.
 - A strike is the whole batch that failed, including frames after the crash, and any that were trimmed
   off and put back while it ran. Putting frames back doesn't restore a strike that a trim removed.
 - A shot whose hold was ended by a trim can be held again in the same revision, and gets another row.
+- `--hold-after`, like `--batch-size`, is refused as out of range above 9223372036854775807.
 - A render is kept if, when the report is taken, it's the stored picture of a frame in the shot's
   range, from the current revision. Batches that are still running aren't counted at all.
 - A late result is wasted as "revised before it arrived", even if its frame was trimmed off too.

@@ -91,7 +91,7 @@ For the new tracker that the command runs (src/tracker.stet and the modules that
   frames queued once. Nothing outside its range is ever queued.
 - No step forgets a frame. Each one is waiting, rendered or named as bad, until a worker is given it,
   and is so again when that batch's end is reported. The tracker only stops starting batches when
-  nothing is waiting, or the pool says that no worker is idle.
+  nothing is waiting outside held shots, or the pool says that no worker is idle.
 - No frame waits twice, or while it has a picture from the current revision or is named as bad.
 - The frames of a failed or lost batch are queued again if the revision is current, and they're in the
   range and not already waiting, rendered or named as bad. But a frame that failed alone is named as
@@ -99,7 +99,18 @@ For the new tracker that the command runs (src/tracker.stet and the modules that
   up, which are never joined to others.
 - A new or revised shot's preview is its first frame, its last and those at each quarter. An
   extension's added frames get such a preview, and so do the untried frames that are left when a trim
-  cuts into a waiting one. While any shot's preview is waiting, nothing else starts. Retries go next.
+  cuts into a waiting one. While any shot's preview is waiting, nothing else starts, unless that shot
+  is held. Retries go next.
+
+For the tracker's holds (src/strikes.stet, src/shot.stet and src/tracker.stet):
+- Each failure, revision, trim and release changes a shot's strikes and release as [Holds](#holds)
+  says, and nothing else changes them. A shot is held exactly while it has N or more strikes and isn't
+  released.
+- A held shot has at least N different frames in its range that crash in its current revision, given
+  that a batch fails only if one of its frames crashes. That much is up to the Go pool.
+- A held shot starts nothing, and starting other shots' batches leaves it as it was. It never keeps
+  another shot's waiting frame from an idle worker.
+- A release changes nothing else about its shot, and no step forgets a frame of a held shot either.
 
 For the accounts, on either side (src/ledger.stet and src/replay.stet):
 - A shot's renders made are the total of its recorded batches' renders, and equal those kept plus those
@@ -128,10 +139,14 @@ it's read.
 - The rest of reading a night, including that a range within the limit is accepted, that any mix of
   line ends gives the same events, and that a mistake is reported with its line number.
 - Printing the report.
+- The rows of `Holds`: their times, their order, what ended each and how its strikes are listed. On
+  generated nights they're compared with a plain model of the rules.
+- That `--hold-after` reaches the tracker, that the old queue ignores a release, and that 200,000
+  strikes or 50,000 held shots take seconds.
 - That the replay passes each event and result to the scheduler and the ledger, in order, and passes
   on the scheduler's answers.
 - That the steps add up: given time and a worker, each bad frame ends up alone and is named, and every
-  good one is rendered.
+  good one is rendered, unless its shot is held. Once that's released, the same goes for it.
 - The order of shots within one kind of batch, and that batches are filled to `--batch-size` and no
   further.
 
