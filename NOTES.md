@@ -1,5 +1,10 @@
 # Notes
 
+## Open questions
+- Should a rush also release a held shot? The ticket for `rush` gives every idle worker to the rushed
+  shot while it has frames waiting, and doesn't mention holds. Rule 13 says that a held shot starts
+  nothing, so for now the hold wins, and it takes a `release` as well to get that shot moving.
+
 ## Rules that must always hold
 1. My shot is called finished only when every frame in its current range comes from my current
    revision.
@@ -20,9 +25,11 @@
     really crash in its current revision.
 13. A held shot starts nothing, and never keeps another shot from an idle worker.
 14. A hold loses no frame: once I release my shot, each one is in time rendered or named as bad.
+15. A rush only changes the order in which batches start. It queues no frame, loses none, and stops no
+    running batch.
 
 Rules 1 to 7 are about the new tracker. The older queue breaks them, which is what the report shows.
-Rules 12 to 14 are about the new tracker too, since the older queue never holds.
+Rules 12 to 15 are about the new tracker too, since the older queue never holds, and ignores a rush.
 
 ## Other rules
 - At one moment, batches end first, in the order that their workers joined. Then the events apply in
@@ -30,7 +37,9 @@ Rules 12 to 14 are about the new tracker too, since the older queue never holds.
 - A batch goes to the idle worker that joined first. A running batch is never canceled.
 - Both sides take shots in the order of first submission. The new tracker starts every preview first,
   then failed and lost batches, and then the rest. It passes over a held shot, which has its old place
-  in that order when the hold ends.
+  in that order when the hold ends. The rushed shot's batches go ahead of all of these.
+- A rushed shot is held like any other. It stays the rushed one meanwhile, and goes first again when
+  the hold ends. Rushing a held shot is accepted, and ends the earlier shot's rush.
 - A revision is previewed again, and so are an extension's added frames. A preview is made of real
   renders, which count toward finishing.
 - If a trim cuts off a preview frame that's still waiting, the preview is chosen again from the frames
