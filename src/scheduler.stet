@@ -25,6 +25,9 @@ pub trait Scheduler {
 
   // The failed batches that count against the shot, in order.
   strikes(self, name: Str) -> List<List<Frame>>
+
+  // Puts the shot's batches ahead of all others, until another shot is rushed.
+  rush(edit self, name: Str)
 }
 
 pub Queue is Scheduler {
@@ -49,4 +52,7 @@ pub Queue is Scheduler {
   fn release(edit self, _name: Str) {}
   fn is_held(self, _name: Str) -> Bool { false }
   fn strikes(self, _name: Str) -> List<List<Frame>> { [] }
+
+  // It ignores a rush.
+  fn rush(edit self, _name: Str) {}
 }

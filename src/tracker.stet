@@ -13,9 +13,16 @@ pub type Tracker {
   hold_after: StrikeLimit?,
   shots: Map<Text, Shot>,
   agenda: Agenda,
+  // A position in `shots`. That shot keeps its place in the agenda, for when another is rushed.
+  rushed: Size?,
 }
   // The agenda is never stale.
   claim is_agenda_of(@agenda, @shots)
+  claim if @rushed is some(at) { at < @shots.size }
+
+spec fn Tracker.is_rushed(self, name: Str) -> Bool {
+  @rushed is some(at) and @shots.position(name) == at
+}
 
 spec fn is_agenda_of(listed: Agenda, shots: Map<Text, Shot>) -> Bool {
   every at: Int, kind: Kind {
@@ -27,7 +34,7 @@ pub fn Tracker.new(batch_size: BatchSize, hold_after: StrikeLimit? = none) -> Tr
   claim result.batch_size == batch_size and result.shots.is_empty()
   claim result.hold_after == hold_after
 
-  Tracker { batch_size, hold_after, shots: Map(), agenda: Agenda() }
+  Tracker { batch_size, hold_after, shots: Map(), agenda: Agenda(), rushed: none }
 }
 
 spec fn Tracker.changes_only(self, before: Tracker, name: Str) -> Bool {
@@ -57,9 +64,12 @@ spec fn Tracker.has_only_started(self, before: Tracker) -> Bool {
     }
 }
 
-spec fn Tracker.differs_only_in_previews(self, before: Tracker) -> Bool {
+// Only previews have started, except from the rushed shot once all of its own preview has.
+spec fn Tracker.has_put_previews_first(self, before: Tracker) -> Bool {
   every name, was in before.shots {
-    @shots.get(name) is some(shot) and shot.backlog.differs_only_in_previews(was.backlog)
+    @shots.get(name) is some(shot)
+      and (shot.backlog.differs_only_in_previews(was.backlog)
+        or (@is_rushed(name) and shot.backlog.previews.size == 0))
   }
 }
 
@@ -95,8 +105,9 @@ pub Tracker is Scheduler {
     relist(name, @shots, edit @agenda)
   }
 
-  // Every shot's preview goes ahead of any shot's other work. Within a kind, shots go in the order
-  // that they were submitted, as in the older queue. A held shot is passed over.
+  // The rushed shot goes first. After it, every shot's preview goes ahead of any shot's other work.
+  // Within a kind, shots go in the order that they were submitted, as in the older queue. A held
+  // shot is passed over, even if it's rushed.
   fn fill(edit self, edit pool: Pool) {
     claim before Pool.start(_, batch) {
       (old @shots).get(batch.shot) is some(shot) and batch.revision == shot.revision
@@ -115,15 +126,16 @@ pub Tracker is Scheduler {
 
     claim @leaves_held_shots(old self)
 
-    // While a preview that could start is left waiting, nothing else has been started.
+    // While a preview that could start is left waiting, nothing but a rush has gone ahead of it.
     claim if any _, shot in @shots { not shot.is_held() and shot.backlog.previews.size > 0 } {
-      @differs_only_in_previews(old self)
+      @has_put_previews_first(old self)
     }
 
     // No worker is left idle while a frame is waiting, unless its shot is held.
     claim last Pool.has_idle_worker returned false
       or every _, shot in @shots { shot.is_held() or shot.backlog.next_kind() is none }
 
+    if not @start_rushed(edit pool) { return }
     for kind in Kind.all {
       invariant @has_only_started(old self)
 
@@ -193,12 +205,29 @@ pub Tracker is Scheduler {
 
   fn is_held(self, name: Str) -> Bool { @shots[name].is_held() }
   fn strikes(self, name: Str) -> List<List<Frame>> { @shots[name].strikes.in_order() }
+
+  fn rush(edit self, name: Str) {
+    @rushed = @shots.position(name) else panic("the shot has been submitted")
+  }
 }
 
 // Brings the agenda up to date after a change to one shot.
 fn relist(name: Str, shots: Map<Text, Shot>, edit listed: Agenda) {
   at = shots.position(name) else panic("the shot has been submitted")
   listed.set(at, shots[name].next_kind())
+}
+
+// Starts the rushed shot's batches, of every kind. Returns false if it runs out of workers.
+fn Tracker.start_rushed(edit self, edit pool: Pool) -> Bool {
+  at = @rushed else return true
+  while @shots.value_at(at).next_kind() is some(kind) {
+    name = copy @shots.key_at(at)
+    has_started_all = start_batches(name, edit @shots[name], kind, @batch_size, edit pool)
+    relist(name, @shots, edit @agenda)
+    if not has_started_all { return false }
+  }
+
+  true
 }
 
 // Starts every shot's batches of one kind. Returns false if it runs out of workers.
@@ -213,14 +242,14 @@ fn Tracker.start_all(edit self, kind: Kind, edit pool: Pool) -> Bool {
   }
 
   claim @has_only_started(old self)
-  claim if kind == :preview { @differs_only_in_previews(old self) }
+  claim if kind == :preview { @has_put_previews_first(old self) }
   claim @leaves_held_shots(old self)
   claim every _, shot in @shots { shot.stage() >= Int(kind) + Int(result) }
   claim result or last Pool.has_idle_worker returned false
 
   while @agenda.first(kind) is some(at) {
     invariant @has_only_started(old self)
-    invariant if kind == :preview { @differs_only_in_previews(old self) }
+    invariant if kind == :preview { @has_put_previews_first(old self) }
     invariant @leaves_held_shots(old self)
     invariant every _, shot in @shots { shot.stage() >= Int(kind) }
     invariant is_agenda_of(@agenda, @shots)
