@@ -34,6 +34,7 @@ one is a mistake, which is reported with its line number before any of the night
 | `1:00 trim fort 1001-1040` | The range shrinks. |
 | `2:00 extend fort 991-1060` | The range grows. |
 | `2:00 release fort` | Any [hold](#holds) on the shot ends, and none begins until its next revision. |
+| `2:00 rush fort` | The shot [goes first](#rushes), until another is rushed. |
 | `3:00 leave kaveri` | A worker leaves, and its batch is lost. |
 | `8:00 end` | The report is taken now. Without this, each side runs until its workers are idle. |
 
@@ -74,6 +75,22 @@ running batches end as usual, and can add strikes.
 The report then has a `Holds` table, with a row for each hold in the order that they began: the shot
 and its revision, when the hold began and ended, what ended it, and the strikes that it began with, as
 in `1 | 3 | 5 7 9`. A shot that's still held has `-` for its end, and says `held` in `Shots`.
+
+## Rushes
+
+While the rushed shot has frames waiting, the new tracker gives each idle worker that shot's next
+batch, ahead of even the other shots' previews and retries. Its batches are the usual ones, in the
+usual order: its preview, then its failed and lost batches, then the rest. When it has no frame
+waiting, the other shots start theirs. Running batches go on.
+
+One shot is rushed at a time. A rush lasts through the shot's revisions, trims and extensions, and
+after it's finished, until another shot is rushed. The earlier one then has its old place in the order
+of submission. A finished shot can be rushed, and so can the one that already is.
+
+A rush doesn't end a [hold](#holds) or prevent one. A held shot starts nothing even if it's rushed, so
+`release` it too if you want it whatever its strikes.
+
+The old queue ignores a rush, and a rush has no row in the table of changes.
 
 ## What's proved
 

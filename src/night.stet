@@ -16,6 +16,7 @@ pub type Action =
   | leave(worker: Text)
   | change(shot: Text, Change)
   | release(shot: Text)
+  | rush(shot: Text)
 
 pub data Event { at: Seconds, action: Action }
 
@@ -40,7 +41,7 @@ pub table Problem | message: LogLine {
   bad_time        | "expected the time since the night began, as H:MM or H:MM:SS"
   out_of_order    | "the time is earlier than the last event's"
   after_end       | "the night has already ended"
-  bad_event       | "expected join WORKER SECONDS, leave WORKER, submit|trim|extend SHOT RANGE, revise|release SHOT or end"
+  bad_event       | "expected join WORKER SECONDS, leave WORKER, submit|trim|extend SHOT RANGE, revise|release|rush SHOT or end"
   bad_speed       | "expected the seconds for each frame, from 1 to 4294967295"
   bad_frame       | "expected a frame number, from 0 to 4294967295"
   bad_range       | "expected a range as FIRST-LAST, with FIRST no higher than LAST"
@@ -86,7 +87,7 @@ fn Night.add_line(edit self, line: [u8]) {
     :join(worker, _) => if not @workers.add(worker) { fail Problem.worker_present }
     :leave(worker) => if not @workers.swap_remove(worker) { fail Problem.worker_absent }
     :change(shot, change) => @ranges[shot] = range_after(change, @ranges.get(shot))
-    :release(shot) => if not @ranges.has(shot) { fail Problem.shot_unknown }
+    :release(shot) | :rush(shot) => if not @ranges.has(shot) { fail Problem.shot_unknown }
   }
 
   @events.push(Event { at, action })
@@ -119,6 +120,7 @@ fn parse_action(words: [Str]) -> Action {
     ["trim", shot, range] => :change(shot, :trim(parse_range(range)))
     ["extend", shot, range] => :change(shot, :extend(parse_range(range)))
     ["release", shot] => :release(shot)
+    ["rush", shot] => :rush(shot)
     else => fail Problem.bad_event
   }
 }

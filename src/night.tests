@@ -9,6 +9,7 @@ test "every kind of event is read" {
     1:00 extend किला 2-12
     2:00 leave blade
     2:00 release किला
+    2:00 rush किला
     25:00 end
     """)
   expect night.end == 90_000
@@ -20,6 +21,7 @@ test "every kind of event is read" {
     Event { at: 3600, action: :change("किला", :extend(Range { first: 2, last: 12 })) },
     Event { at: 7200, action: :leave("blade") },
     Event { at: 7200, action: :release("किला") },
+    Event { at: 7200, action: :rush("किला") },
   ]
 }
 
@@ -39,6 +41,8 @@ test "a mistake is refused, with its line number" {
     ("1:00 trim fort 5-9 bad 6", Problem.bad_event),
     ("1:00 release", Problem.bad_event),
     ("1:00 release fort now", Problem.bad_event),
+    ("1:00 rush", Problem.bad_event),
+    ("1:00 rush fort now", Problem.bad_event),
     ("1:00 join other 0", Problem.bad_speed),
     ("1:00 extend fort 5-4294967296", Problem.bad_frame),
     ("1:00 trim fort 9-5", Problem.bad_range),
@@ -49,6 +53,7 @@ test "a mistake is refused, with its line number" {
     ("1:00 submit fort 1-2", Problem.shot_known),
     ("1:00 revise river", Problem.shot_unknown),
     ("1:00 release river", Problem.shot_unknown),
+    ("1:00 rush river", Problem.shot_unknown),
     ("1:00 trim fort 4-8", Problem.trim_adds),
     ("1:00 trim fort 5-900000", Problem.trim_adds),
     ("1:00 extend fort 6-20", Problem.extend_removes),

@@ -65,6 +65,7 @@ pub fn run<S: Scheduler>(night: Night, take scheduler: S) -> Run {
       :leave(worker) => if replay.pool.leave(worker) is some(lost) { replay.record(lost) }
       :change(shot, change) => replay.change(shot, change)
       :release(shot) => replay.release(shot)
+      :rush(shot) => replay.scheduler.rush(shot)
     }
   }
 

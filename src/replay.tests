@@ -390,7 +390,7 @@ fn HoldModel.take_event(edit self, event: Event) {
       @shots[name].is_released = true
       @review(name, event.at, :release)
     }
-    :join(_, _) | :leave(_) => {}
+    :join(_, _) | :leave(_) | :rush(_) => {}
   }
 }
 
