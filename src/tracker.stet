@@ -20,6 +20,10 @@ pub type Tracker {
   claim is_agenda_of(@agenda, @shots)
   claim if @rushed is some(at) { at < @shots.size }
 
+  // A rush lasts until the next one, and no shot loses its place in the order of submission.
+  claim every method except [rush] { @rushed == old @rushed }
+  claim every method { (old @shots).keys().is_prefix_of(@shots.keys()) }
+
 spec fn Tracker.is_rushed(self, name: Str) -> Bool {
   @rushed is some(at) and @shots.position(name) == at
 }
@@ -32,7 +36,7 @@ spec fn is_agenda_of(listed: Agenda, shots: Map<Text, Shot>) -> Bool {
 
 pub fn Tracker.new(batch_size: BatchSize, hold_after: StrikeLimit? = none) -> Tracker {
   claim result.batch_size == batch_size and result.shots.is_empty()
-  claim result.hold_after == hold_after
+  claim result.hold_after == hold_after and result.rushed is none
 
   Tracker { batch_size, hold_after, shots: Map(), agenda: Agenda(), rushed: none }
 }
@@ -76,6 +80,16 @@ spec fn Tracker.has_put_previews_first(self, before: Tracker) -> Bool {
 spec fn Tracker.leaves_held_shots(self, before: Tracker) -> Bool {
   every name, was in before.shots {
     if was.is_held() { @shots.get(name) is some(shot) and identical(shot, was) }
+  }
+}
+
+spec fn Tracker.has_rushed_work(self) -> Bool {
+  @rushed is some(at) and at < @shots.size and @shots.value_at(at).stage() < 3
+}
+
+spec fn Tracker.leaves_unrushed_shots(self, before: Tracker) -> Bool {
+  every name, was in before.shots {
+    @is_rushed(name) or (@shots.get(name) is some(shot) and identical(shot, was))
   }
 }
 
@@ -126,6 +140,9 @@ pub Tracker is Scheduler {
 
     claim @leaves_held_shots(old self)
 
+    // While a rushed frame that could start is left waiting, no other shot has started anything.
+    claim if @has_rushed_work() { @leaves_unrushed_shots(old self) }
+
     // While a preview that could start is left waiting, nothing but a rush has gone ahead of it.
     claim if any _, shot in @shots { not shot.is_held() and shot.backlog.previews.size > 0 } {
       @has_put_previews_first(old self)
@@ -138,6 +155,11 @@ pub Tracker is Scheduler {
     if not @start_rushed(edit pool) { return }
     for kind in Kind.all {
       invariant @has_only_started(old self)
+      invariant not @has_rushed_work()
+
+      prove every name, shot in @shots {
+        (old @shots).get(name) is some(was) and shot.differs_only_in_backlog(was)
+      }
 
       if not @start_all(kind, edit pool) { return }
     }
@@ -207,6 +229,11 @@ pub Tracker is Scheduler {
   fn strikes(self, name: Str) -> List<List<Frame>> { @shots[name].strikes.in_order() }
 
   fn rush(edit self, name: Str) {
+    claim every other: Text { @is_rushed(other) == (other == name) }
+
+    // It queues no frame, loses none, and leaves running batches and holds alone.
+    claim identical(self, Tracker { ..old self, rushed: @rushed })
+
     @rushed = @shots.position(name) else panic("the shot has been submitted")
   }
 }
@@ -219,9 +246,31 @@ fn relist(name: Str, shots: Map<Text, Shot>, edit listed: Agenda) {
 
 // Starts the rushed shot's batches, of every kind. Returns false if it runs out of workers.
 fn Tracker.start_rushed(edit self, edit pool: Pool) -> Bool {
+  claim before Pool.start(_, batch) {
+    (old self).is_rushed(batch.shot)
+      and (old @shots).get(batch.shot) is some(shot)
+      and batch.revision == shot.revision
+      and not shot.is_held()
+  }
+
+  claim before Pool.start(_, batch) {
+    last Shot.next_batch returned frames and frames == batch.frames
+  }
+
+  claim @has_only_started(old self)
+  claim @has_put_previews_first(old self)
+  claim @leaves_held_shots(old self) and @leaves_unrushed_shots(old self)
+  claim if result { not @has_rushed_work() } else { last Pool.has_idle_worker returned false }
+
   at = @rushed else return true
   while @shots.value_at(at).next_kind() is some(kind) {
+    invariant @has_only_started(old self)
+    invariant @has_put_previews_first(old self)
+    invariant @leaves_held_shots(old self) and @leaves_unrushed_shots(old self)
+    invariant is_agenda_of(@agenda, @shots)
+
     name = copy @shots.key_at(at)
+    prove (old @shots).get(name) is some(was) and @shots[name].differs_only_in_backlog(was)
     has_started_all = start_batches(name, edit @shots[name], kind, @batch_size, edit pool)
     relist(name, @shots, edit @agenda)
     if not has_started_all { return false }
@@ -234,6 +283,7 @@ fn Tracker.start_rushed(edit self, edit pool: Pool) -> Bool {
 fn Tracker.start_all(edit self, kind: Kind, edit pool: Pool) -> Bool {
   // No shot has anything more urgent.
   proved require every _, shot in @shots { shot.stage() >= Int(kind) }
+  proved require not @has_rushed_work()
 
   claim before Pool.start(_, batch) {
     (old @shots).get(batch.shot) is some(shot)
@@ -241,10 +291,15 @@ fn Tracker.start_all(edit self, kind: Kind, edit pool: Pool) -> Bool {
       and not shot.is_held()
   }
 
+  claim before Pool.start(_, batch) {
+    last Shot.next_batch returned frames and frames == batch.frames
+  }
+
   claim @has_only_started(old self)
   claim if kind == :preview { @has_put_previews_first(old self) }
   claim @leaves_held_shots(old self)
   claim every _, shot in @shots { shot.stage() >= Int(kind) + Int(result) }
+  claim not @has_rushed_work()
   claim result or last Pool.has_idle_worker returned false
 
   while @agenda.first(kind) is some(at) {
@@ -252,6 +307,7 @@ fn Tracker.start_all(edit self, kind: Kind, edit pool: Pool) -> Bool {
     invariant if kind == :preview { @has_put_previews_first(old self) }
     invariant @leaves_held_shots(old self)
     invariant every _, shot in @shots { shot.stage() >= Int(kind) }
+    invariant not @has_rushed_work()
     invariant is_agenda_of(@agenda, @shots)
 
     name = copy @shots.key_at(at)
