@@ -116,8 +116,8 @@ For the new tracker that the command runs (src/tracker.stet and the modules that
   up, which are never joined to others.
 - A new or revised shot's preview is its first frame, its last and those at each quarter. An
   extension's added frames get such a preview, and so do the untried frames that are left when a trim
-  cuts into a waiting one. While any shot's preview is waiting, nothing else starts, unless that shot
-  is held. Retries go next.
+  cuts into a waiting one. While the preview of a shot that isn't held is waiting, only previews
+  start, except that the rushed shot goes on once all of its own has started. Retries go next.
 
 For the tracker's holds (src/strikes.stet, src/shot.stet and src/tracker.stet):
 - Each failure, revision, trim and release changes a shot's strikes and release as [Holds](#holds)
@@ -128,6 +128,13 @@ For the tracker's holds (src/strikes.stet, src/shot.stet and src/tracker.stet):
 - A held shot starts nothing, and starting other shots' batches leaves it as it was. It never keeps
   another shot's waiting frame from an idle worker.
 - A release changes nothing else about its shot, and no step forgets a frame of a held shot either.
+
+For the tracker's rushes (src/tracker.stet):
+- A rush makes its shot the only rushed one, and changes nothing else in the tracker, so it queues no
+  frame and loses none. It lasts until the next rush, and no shot loses its place in the order of
+  submission.
+- While the rushed shot has a frame waiting and isn't held, no other shot starts anything.
+- All that's proved above holds during a rush too, so a rushed shot that's held starts nothing.
 
 For the accounts, on either side (src/ledger.stet and src/replay.stet):
 - A shot's renders made are the total of its recorded batches' renders, and equal those kept plus those
@@ -160,12 +167,14 @@ it's read.
   generated nights they're compared with a plain model of the rules.
 - That `--hold-after` reaches the tracker, that the old queue ignores a release, and that 200,000
   strikes or 50,000 held shots take seconds.
+- That the old queue ignores a rush, that running batches go on through one, and that 50,000 rushes
+  take seconds.
 - That the replay passes each event and result to the scheduler and the ledger, in order, and passes
   on the scheduler's answers.
 - That the steps add up: given time and a worker, each bad frame ends up alone and is named, and every
   good one is rendered, unless its shot is held. Once that's released, the same goes for it.
 - The order of shots within one kind of batch, and that batches are filled to `--batch-size` and no
-  further.
+  further. On generated nights with rushes and holds, the order is compared with a plain model.
 
 Generated nights check both sides against what the workers delivered, both once the workers are idle
 and at an `end` while batches are running.

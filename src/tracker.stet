@@ -303,6 +303,7 @@ fn Tracker.start_all(edit self, kind: Kind, edit pool: Pool) -> Bool {
   claim result or last Pool.has_idle_worker returned false
 
   while @agenda.first(kind) is some(at) {
+    // The claims above hold after each shot's turn. The first two save the prover a long search.
     invariant @has_only_started(old self)
     invariant if kind == :preview { @has_put_previews_first(old self) }
     invariant @leaves_held_shots(old self)
