@@ -94,58 +94,63 @@ The old queue ignores a rush, and a rush has no row in the table of changes.
 
 ## What's proved
 
-For a night that has been read (src/night.stet):
-- No `submit`, `trim` or `extend` in it has a range of more than 200,000 frames.
+The proofs are about single steps, such as one change to a shot or one batch's end. None shows that a
+night comes to an end, or that the program never panics. The Go code, most of reading a night, passing
+its events to each side, and printing the report are [only tested](#whats-only-tested).
 
-For the new tracker that the command runs (src/tracker.stet and the modules that it uses):
-- A change or a result reaches its own shot, and leaves the others alone. A batch goes out with its
-  shot's current revision, and its result is judged by the revision that it comes back with.
+Reading a night (src/night.stet):
+- No `submit`, `trim` or `extend` with a range of more than 200,000 frames is accepted.
+
+Revisions and results, in the new tracker (src/tracker.stet and the modules that it uses):
 - A shot is called finished exactly when every frame in its current range comes from its current
-  revision. A frame gets a revision only from a result of that revision.
+  revision.
 - A late result never replaces a newer one.
-- Extending a shot queues each added frame once, and leaves its other frames as they were. Its count
-  of waiting frames, which includes retries, grows by the number added. Revising it leaves each of its
-  frames queued once. Nothing outside its range is ever queued.
-- No step forgets a frame. Each one is waiting, rendered or named as bad, until a worker is given it,
-  and is so again when that batch's end is reported. The tracker only stops starting batches when
-  nothing is waiting outside held shots, or the pool says that no worker is idle.
-- No frame waits twice, or while it has a picture from the current revision or is named as bad.
-- The frames of a failed or lost batch are queued again if the revision is current, and they're in the
-  range and not already waiting, rendered or named as bad. But a frame that failed alone is named as
-  bad, and no other is blamed. A failed batch comes back in batches of at most half its size, rounded
-  up, which are never joined to others.
-- A new or revised shot's preview is its first frame, its last and those at each quarter. An
-  extension's added frames get such a preview, and so do the untried frames that are left when a trim
-  cuts into a waiting one. While the preview of a shot that isn't held is waiting, only previews
-  start, except that the rushed shot goes on once all of its own has started. Retries go next.
+- A batch starts with its shot's current revision. Its pictures count only for the revision that it
+  comes back with.
+- A change or a result affects only its own shot.
 
-For the tracker's holds (src/strikes.stet, src/shot.stet and src/tracker.stet):
-- Each failure, revision, trim and release changes a shot's strikes and release as [Holds](#holds)
-  says, and nothing else changes them. A shot is held exactly while it has N or more strikes and isn't
-  released.
-- A held shot has at least N different frames in its range that crash in its current revision, given
-  that a batch fails only if one of its frames crashes. That much is up to the Go pool.
-- A held shot starts nothing, and starting other shots' batches leaves it as it was. It never keeps
-  another shot's waiting frame from an idle worker.
-- A release changes nothing else about its shot, and no step forgets a frame of a held shot either.
+Waiting frames:
+- Extending a shot queues exactly the added frames, and revising it queues all of its frames.
+- No frame waits twice. None waits if it's outside the range, rendered from the current revision or
+  named as bad.
+- No frame is forgotten. Each is waiting, rendered or named as bad, except from when a worker is given
+  it until that batch's end is reported.
+- No worker is left idle while a frame is waiting, unless that frame's shot is held.
 
-For the tracker's rushes (src/tracker.stet):
-- A rush makes its shot the only rushed one, and changes nothing else in the tracker, so it queues no
-  frame and loses none. It lasts until the next rush, and no shot loses its place in the order of
-  submission.
+Failed and lost batches:
+- A frame is named as bad when it fails alone, in the current revision and range, and never otherwise.
+- Any other failed or lost batch of the current revision has its frames queued again, if they're still
+  needed. These are its retries.
+- A failed batch's retries are at most half its size, rounded up. Retries are never joined together.
+
+What starts first:
+- A new or revised shot's preview is its first frame, its last and those at each quarter. The same
+  points of an extension's added frames are previewed. If a trim cuts off a waiting preview frame, the
+  preview is chosen again from the frames that haven't been tried.
+- Each shot starts its waiting preview first, then its retries, and then the rest.
 - While the rushed shot has a frame waiting and isn't held, no other shot starts anything.
-- All that's proved above holds during a rush too, so a rushed shot that's held starts nothing.
+- While a shot that isn't held has a preview waiting, only previews and the rushed shot's batches start.
+- Holds and rushes aside, a shot's retries also go ahead of other shots' ordinary batches. That part is
+  only tested.
 
-For the accounts, on either side (src/ledger.stet and src/replay.stet):
-- A shot's renders made are the total of its recorded batches' renders, and equal those kept plus those
-  wasted. A wasted render stays wasted.
-- A frame counts as kept only if it's in the range, and the last picture stored for it is from the
-  current revision, going by the changes and stored pictures that the ledger is told of.
-- Going by the same, each wasted render is put down to its cause.
+Holds:
+- Strikes and releases change as [Holds](#holds) says, and in no other way. A release changes nothing
+  else about its shot.
+- A shot is held exactly while it has N or more strikes and isn't released.
+- A held shot starts nothing, even if it's rushed, and its waiting frames keep their places.
+- A held shot has at least N different frames in its range that crash in its current revision. This
+  assumes that the Go pool fails a batch only if one of its frames crashes.
 
-Each proof is about one step, or for the totals one replay, and covers the calls that return. None
-shows that the program never panics, or that a night comes to an end. They stop at the calls to Go,
-and at the values that the report is printed from.
+Rushes:
+- A rush changes nothing in the tracker but which shot is rushed, so it queues no frame and loses none.
+- One shot is rushed at a time, until the next rush. No shot loses its place in the order of submission.
+
+Counting renders, on either side (src/ledger.stet and src/replay.stet), going by the changes, ended
+batches and stored pictures that the count is told of:
+- Every render is counted once, for its own shot, as kept or as wasted. A wasted render stays wasted.
+- A frame counts as kept only if it's in the range, and its last stored picture is from the current
+  revision.
+- Each wasted render is put down to its cause.
 
 ## What's checked as it runs
 
@@ -162,7 +167,7 @@ it's read.
   leaving changes neither when another's batch ends nor which idle worker is next.
 - The rest of reading a night, including that a range within the limit is accepted, that any mix of
   line ends gives the same events, and that a mistake is reported with its line number.
-- Printing the report.
+- Printing the report, including its totals and which shots it calls `held`.
 - The rows of `Holds`: their times, their order, what ended each and how its strikes are listed. On
   generated nights they're compared with a plain model of the rules.
 - That `--hold-after` reaches the tracker, that the old queue ignores a release, and that 200,000
@@ -173,8 +178,10 @@ it's read.
   on the scheduler's answers.
 - That the steps add up: given time and a worker, each bad frame ends up alone and is named, and every
   good one is rendered, unless its shot is held. Once that's released, the same goes for it.
-- The order of shots within one kind of batch, and that batches are filled to `--batch-size` and no
-  further. On generated nights with rushes and holds, the order is compared with a plain model.
+- That one shot's retries go ahead of another's ordinary batches, and that shots with the same kind
+  of batch go in the order of submission. On generated nights with rushes and holds, the order is
+  compared with a plain model.
+- That batches are filled to `--batch-size` and no further.
 
 Generated nights check both sides against what the workers delivered, both once the workers are idle
 and at an `end` while batches are running.
