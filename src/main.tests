@@ -965,3 +965,55 @@ test "a rush of two shots is a mistake" with scenarios {
     expect refused.stderr.contains("rush SHOT")
   })
 }
+
+test "an invisible character is refused by its line, and the night isn't played" with scenarios {
+  (input, line) = each(
+    ("0:00 join a 60\n0:00 submit fort 1-4\n0:00 submit fort\u{200b} 1-4 bad 2\n", 3),
+    ("0:00 join a 60\n0:00 submit fo\u{ad}rt 1-4\n0:10 revise fort\n", 2),
+    ("0:00 submit fort 1-4\n0:00 join a 60\n0:00 join \u{2060}a 60\n", 3),
+    ("\u{feff}0:00 join a 60\n0:00 submit \u{feff}fort 1-4\n", 2),
+    ("\u{feff}\u{feff}0:00 join a 60\n", 1),
+  )
+  with_tool(() => {
+    expect run_command("", input: input) == CommandResult {
+      exit_code: 1,
+      stderr: "wrongframes: line {line}: the line isn't printable UTF-8\n",
+    }
+  })
+}
+
+test "joiners tell names apart, and a comment may have invisible characters" with scenarios {
+  input = """
+    \u{feff}0:00 join क्ष 60
+    0:00 join क्\u{200d}ष 60
+    0:00 join क्\u{200c}ष 60
+    0:00 submit fort 1-3 # pasted\u{200b}\u{2060}\u{ad}\u{feff}
+    0:01 end
+    """
+  expected = """
+    Frames waiting before and after each change: none
+
+    Shots
+    shot  current  old waste  new waste  old       new
+    fort  v1 1-3           0          0  finished  finished
+
+    Renders
+                                    old  new
+    made                              3    3
+    kept                              3    3
+    wasted                            0    0
+      revised after it arrived        0    0
+      revised before it arrived       0    0
+      overwritten by a late result    0    0
+      trimmed off                     0    0
+      already rendered                0    0
+      in a failed batch               0    0
+      lost with a worker              0    0
+
+    Only the old queue calls finished: (none)
+    Only the new tracker calls finished: (none)
+    """
+  with_tool(() => {
+    expect run_command("--batch-size 1", input: input) == CommandResult { stdout: "{expected}\n" }
+  })
+}
