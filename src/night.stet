@@ -36,6 +36,20 @@ pub type Night {
 
   claim every _, range in @ranges { range.size() <= 200_000 }
 
+  // No worker's or shot's name has one of the invisible characters that README.md rules out.
+  claim every event in @events {
+    every c in event.action.name().char_list() {
+      c is not '\u{200b}' | '\u{2060}' | '\u{ad}' | '\u{feff}'
+    }
+  }
+
+spec fn Action.name(self) -> Str {
+  match self {
+    :join(worker, _) | :leave(worker) => worker
+    :change(shot, _) | :release(shot) | :rush(shot) => shot
+  }
+}
+
 pub table Problem | message: LogLine {
   not_text        | "the line isn't printable UTF-8"
   bad_time        | "expected the time since the night began, as H:MM or H:MM:SS"

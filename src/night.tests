@@ -136,3 +136,53 @@ test "only a line feed or a carriage return ends a line" {
       and number == 2 + Int(is_end)
   }
 }
+
+const invisible: List<Text> = ["\u{200b}", "\u{2060}", "\u{ad}", "\u{feff}"]
+
+test "wherever an invisible character is pasted, its line is refused unless it's in a comment" {
+  lines: List<Text> = [
+    "0:00 join blade 90",
+    "",
+    "  0:00 submit किला 1-10 bad 3  # A note.",
+    "# Another note.",
+    "0:01:30 revise किला",
+    "1:00 trim किला 2-9",
+    "1:00 extend किला 2-12",
+    "2:00 leave blade",
+    "2:00 release किला",
+    "2:00 rush किला",
+    "25:00 end",
+    "",
+  ]
+  start = each("", "\u{feff}")
+  mark = each(invisible)
+  clean = parse(lines.join("\n"))
+  for index, line in lines {
+    var at = 0
+    for step in line.char_list().map(c => c.utf8_size()) + [0] {
+      var pasted = copy lines
+      pasted[index].insert(at, mark)
+      input = "{start}{pasted.join("\n")}"
+      is_opening_mark = start == "" and index == 0 and at == 0 and mark == "\u{feff}"
+      if is_opening_mark or line[..at].has('#') {
+        expect parse(input) == clean
+      } else {
+        expect parse(input) fails InvalidLine { number, problem: :not_text } and number == index + 1
+      }
+
+      at += step
+    }
+  }
+}
+
+test "a name may have any character beyond ASCII, unless it's invisible or unsafe to print" {
+  for code in 0x80..=0x10ffff {
+    c = Char.of(u32(code)) else continue
+    name = "fo{c}rt"
+    if c.is_unsafe_to_print() or invisible.has("{c}") {
+      expect parse("0:00 join {name} 5") fails InvalidLine { number: 1, problem: :not_text }
+    } else {
+      expect parse("0:00 join {name} 5").events == [Event { at: 0, action: :join(name, 5) }]
+    }
+  }
+}
