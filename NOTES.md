@@ -27,6 +27,8 @@
 14. A hold loses no frame: once I release my shot, each one is in time rendered or named as bad.
 15. A rush only changes the order in which batches start. It queues no frame, loses none, and stops no
     running batch.
+16. A name with a zero-width space, a word joiner, a soft hyphen or a byte order mark is refused by its
+    line number, and never played.
 
 Rules 1 to 7 are about the new tracker. The older queue breaks them, which is what the report shows.
 Rules 12 to 15 are about the new tracker too, since the older queue never holds, and ignores a rush.

@@ -23,6 +23,11 @@ backward. Names are single words, numbers fit in 32 bits, and `#` starts a comme
 its line's end. A line ends at a line feed, a carriage return, or a carriage return followed by a line
 feed, and a file may mix the three.
 
+Outside a comment, a zero-width space (U+200B), a word joiner (U+2060), a soft hyphen (U+00AD) or a
+byte order mark (U+FEFF) is a mistake, and its line is refused as not printable. One byte order mark at
+the very start of the night is accepted. So are the joiners U+200C and U+200D, which Hindi and Malayalam
+names need. Names are otherwise compared exactly, so two that only look alike are different names.
+
 A shot's range has at most 200,000 frames, counting both ends. A `submit` or an `extend` to a longer
 one is a mistake, which is reported with its line number before any of the night is played.
 
@@ -100,6 +105,8 @@ its events to each side, and printing the report are [only tested](#whats-only-t
 
 Reading a night (src/night.stet):
 - No `submit`, `trim` or `extend` with a range of more than 200,000 frames is accepted.
+- No event is accepted whose worker's or shot's name has a zero-width space, a word joiner, a soft
+  hyphen or a byte order mark.
 
 Revisions and results, in the new tracker (src/tracker.stet and the modules that it uses):
 - A shot is called finished exactly when every frame in its current range comes from its current
@@ -167,6 +174,8 @@ it's read.
   leaving changes neither when another's batch ends nor which idle worker is next.
 - The rest of reading a night, including that a range within the limit is accepted, that any mix of
   line ends gives the same events, and that a mistake is reported with its line number.
+- That those four invisible characters are refused anywhere else outside a comment, and that the
+  joiners and an opening byte order mark are accepted.
 - Printing the report, including its totals and which shots it calls `held`.
 - The rows of `Holds`: their times, their order, what ended each and how its strikes are listed. On
   generated nights they're compared with a plain model of the rules.

@@ -86,7 +86,7 @@ fn Night.add_line(edit self, line: [u8]) {
   text = before_comment.utf8() else fail Problem.not_text
   words = text.words().list()
   if words.is_empty() { return }
-  if words.any(word => word.char_list().any(c => c.is_unsafe_to_print())) { fail Problem.not_text }
+  if words.any(word => word.char_list().any(c => not is_printable(c))) { fail Problem.not_text }
   if @end is not none { fail Problem.after_end }
 
   at = parse_time(words[0]) else fail Problem.bad_time
@@ -105,6 +105,12 @@ fn Night.add_line(edit self, line: [u8]) {
   }
 
   @events.push(Event { at, action })
+}
+
+// A zero-width space, a word joiner, a soft hyphen or a byte order mark would make two names that
+// read the same. The joiners U+200C and U+200D are allowed, since Hindi and Malayalam need them.
+fn is_printable(c: Char) -> Bool {
+  not c.is_unsafe_to_print() and c is not '\u{200b}' | '\u{2060}' | '\u{ad}' | '\u{feff}'
 }
 
 fn range_after(change: Change, before: Range?) -> Range {
