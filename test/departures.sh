@@ -14,3 +14,24 @@ for busy in 100000 0; do
   test "$(grep -c '  unfinished, 100000 lacking  unfinished, 100000 lacking$' out)" = $((busy > 0))
   grep -q '^made  *0  *0$' out
 done
+
+# 200,000 workers, of whom the first half are busy, leave in a drawn order over 50 minutes, and idle
+# ones take up the lost batches. A hundred of the busy ones stay, and deliver on time.
+awk 'BEGIN {
+  srand(1)
+  for (w = 1; w <= 200000; w++) {
+    print "0:00 join w" w, 3600
+    if (w > 100000 || w % 1000) leaving[++count] = w
+  }
+  print "0:00 submit s 1-100000"
+  for (left = count; left >= 1; left--) {
+    pick = 1 + int(rand() * left)
+    second = 1 + int((count - left) * 3000 / count)
+    printf "0:%02d:%02d leave w%d\n", second / 60, second % 60, leaving[pick]
+    leaving[pick] = leaving[left]
+  }
+  print "1:00 end"
+}' > night
+timeout 60 "$PROGRAM" --batch-size 1 night > out
+grep -q '^made  *100  *100$' out
+grep -q '^kept  *100  *100$' out
