@@ -172,6 +172,8 @@ it's read.
 - All of the Go code, including that the pool reports each batch's end once, with its own revision.
   The pool is compared with a plain list of workers as they join and leave, which checks that one's
   leaving changes neither when another's batch ends nor which idle worker is next.
+- That a night takes seconds when 100,000 or 200,000 workers leave, busy or idle, last first or in a
+  drawn order.
 - The rest of reading a night, including that a range within the limit is accepted, that any mix of
   line ends gives the same events, and that a mistake is reported with its line number.
 - That those four invisible characters are refused anywhere else outside a comment, and that the

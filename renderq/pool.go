@@ -2,10 +2,7 @@
 // Nothing in it is safe for concurrent use.
 package renderq
 
-import (
-	"container/heap"
-	"slices"
-)
+import "container/heap"
 
 // Batch is some frames of one revision of a shot, which one worker renders in order.
 type Batch struct {
@@ -34,6 +31,7 @@ type Attempt struct {
 }
 
 type worker struct {
+	heapItem
 	name            string
 	secondsPerFrame int
 	position        int      // In the order of joining.
@@ -58,24 +56,31 @@ type Pool struct {
 	now        int
 	joins      int
 	idle, busy minHeap[*worker]
+	byName     map[string]*worker
 	bad        map[frameID]bool
 }
 
-// Join adds an idle worker.
+// Join adds an idle worker, whose name no other in the pool may have.
 func (p *Pool) Join(name string, secondsPerFrame int) {
-	heap.Push(&p.idle, &worker{name: name, secondsPerFrame: secondsPerFrame, position: p.joins})
+	if p.byName == nil {
+		p.byName = map[string]*worker{}
+	}
+	w := &worker{name: name, secondsPerFrame: secondsPerFrame, position: p.joins}
+	p.byName[name] = w
+	heap.Push(&p.idle, w)
 	p.joins++
 }
 
 // Leave removes a worker that has joined, and returns the attempt that's lost with it, if any.
 func (p *Pool) Leave(name string) *Attempt {
-	isLeaving := func(w *worker) bool { return w.name == name }
-	if at := slices.IndexFunc(p.idle, isLeaving); at >= 0 {
-		heap.Remove(&p.idle, at)
+	w := p.byName[name]
+	delete(p.byName, name)
+	if w.running == nil {
+		heap.Remove(&p.idle, w.heapIndex)
 		return nil
 	}
 
-	w := heap.Remove(&p.busy, slices.IndexFunc(p.busy, isLeaving)).(*worker)
+	heap.Remove(&p.busy, w.heapIndex)
 	w.running.Outcome = Lost
 	w.running.Ended = p.now
 	w.running.Renders = (p.now - w.running.Started) / w.secondsPerFrame

@@ -9,6 +9,7 @@ import (
 const maxFailures = 3
 
 type shot struct {
+	heapItem
 	name     string
 	position int // In the order of submission.
 	revision int

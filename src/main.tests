@@ -1017,3 +1017,67 @@ test "joiners tell names apart, and a comment may have invisible characters" wit
     expect run_command("--batch-size 1", input: input) == CommandResult { stdout: "{expected}\n" }
   })
 }
+
+test "busy and idle workers leave, and one comes back, without disturbing the rest" with scenarios {
+  input = """
+    0:00 join a 60
+    0:00 join b 300
+    0:00 join c 120
+    0:00 join d 240
+    0:00 join e 60
+    0:00 join f 60
+    0:00 submit s 1-4
+    0:00:30 leave f
+    0:00:30 leave d
+    0:00:30 leave a
+    0:00:30 join a 30
+    0:01 leave e
+    """
+  expected = """
+    Old batches
+    started  ended    worker  shot  outcome   frames
+    0:00:00  0:00:30  d       s v1  lost      4
+    0:00:00  0:00:30  a       s v1  lost      1
+    0:00:00  0:02:00  c       s v1  rendered  3
+    0:00:00  0:05:00  b       s v1  rendered  2
+    0:00:30  0:01:00  a       s v1  rendered  1
+    0:00:30  0:01:00  e       s v1  lost      4
+    0:01:00  0:01:30  a       s v1  rendered  4
+
+    New batches
+    started  ended    worker  shot  outcome   frames
+    0:00:00  0:00:30  d       s v1  lost      4
+    0:00:00  0:00:30  a       s v1  lost      1
+    0:00:00  0:02:00  c       s v1  rendered  3
+    0:00:00  0:05:00  b       s v1  rendered  2
+    0:00:30  0:01:00  a       s v1  rendered  4
+    0:00:30  0:01:00  e       s v1  lost      1
+    0:01:00  0:01:30  a       s v1  rendered  1
+
+    Frames waiting before and after each change: none
+
+    Shots
+    shot  current  old waste  new waste  old       new
+    s     v1 1-4           0          0  finished  finished
+
+    Renders
+                                    old  new
+    made                              4    4
+    kept                              4    4
+    wasted                            0    0
+      revised after it arrived        0    0
+      revised before it arrived       0    0
+      overwritten by a late result    0    0
+      trimmed off                     0    0
+      already rendered                0    0
+      in a failed batch               0    0
+      lost with a worker              0    0
+
+    Only the old queue calls finished: (none)
+    Only the new tracker calls finished: (none)
+    """
+  with_tool(() => {
+    expect run_command("--batches --batch-size 1", input: input)
+      == CommandResult { stdout: "{expected}\n" }
+  })
+}
