@@ -31,6 +31,10 @@ names need. Names are otherwise compared exactly, so two that only look alike ar
 A shot's range has at most 200,000 frames, counting both ends. A `submit` or an `extend` to a longer
 one is a mistake, which is reported with its line number before any of the night is played.
 
+A `bad` frame outside the shot's range is accepted, and crashes only if an extension brings it in during
+that revision. So a slip such as `submit fort 1001-1048 bad 13`, for `1013`, gets no warning, and nothing
+crashes.
+
 | Line | Meaning |
 |-|-|
 | `0:00 join kaveri 180` | A worker joins, and takes 180 seconds for a frame. |
@@ -178,6 +182,7 @@ it's read.
   line ends gives the same events, and that a mistake is reported with its line number.
 - That those four invisible characters are refused anywhere else outside a comment, and that the
   joiners and an opening byte order mark are accepted.
+- That a `bad` frame outside the range is accepted, and crashes only once that revision is extended to it.
 - Printing the report, including its totals and which shots it calls `held`.
 - The rows of `Holds`: their times, their order, what ended each and how its strikes are listed. On
   generated nights they're compared with a plain model of the rules.

@@ -1081,3 +1081,48 @@ test "busy and idle workers leave, and one comes back, without disturbing the re
       == CommandResult { stdout: "{expected}\n" }
   })
 }
+
+test "a bad frame outside the range crashes only if that revision is extended to it"
+    with scenarios {
+  input = """
+    0:00 join a 60
+    0:00 submit fort 1001-1004 bad 13
+    0:00 submit rain 1-2 bad 3
+    0:00 submit diya 1-2 bad 3
+    0:10 extend rain 1-3
+    0:20 revise diya
+    0:20 extend diya 1-3
+    """
+  expected = """
+    Frames waiting before and after each change
+    time     shot  change         old     new
+    0:10:00  rain  extend to 1-3  0 -> 3  0 -> 1
+    0:20:00  diya  revise         0 -> 2  0 -> 2
+    0:20:00  diya  extend to 1-3  2 -> 3  2 -> 3
+
+    Shots
+    shot  current       old waste  new waste  old                    new
+    fort  v1 1001-1004          0          0  finished               finished
+    rain  v1 1-3                9          1  unfinished, 1 lacking  unfinished, 1 lacking (bad: 3)
+    diya  v2 1-3                2          2  finished               finished
+
+    Renders
+                                    old  new
+    made                             20   12
+    kept                              9    9
+    wasted                           11    3
+      revised after it arrived        2    2
+      revised before it arrived       0    0
+      overwritten by a late result    0    0
+      trimmed off                     0    0
+      already rendered                0    0
+      in a failed batch               9    1
+      lost with a worker              0    0
+
+    Only the old queue calls finished: (none)
+    Only the new tracker calls finished: (none)
+    """
+  with_tool(() => {
+    expect run_command("", input: input) == CommandResult { stdout: "{expected}\n" }
+  })
+}
