@@ -1,10 +1,5 @@
 # Notes
 
-## Open questions
-- Should a rush also release a held shot? The ticket for `rush` gives every idle worker to the rushed
-  shot while it has frames waiting, and doesn't mention holds. Rule 13 says that a held shot starts
-  nothing, so for now the hold wins, and it takes a `release` as well to get that shot moving.
-
 ## Rules that must always hold
 1. My shot is called finished only when every frame in its current range comes from my current
    revision.

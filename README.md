@@ -99,6 +99,9 @@ of submission. A finished shot can be rushed, and so can the one that already is
 A rush doesn't end a [hold](#holds) or prevent one. A held shot starts nothing even if it's rushed, so
 `release` it too if you want it whatever its strikes.
 
+**Without `--hold-after`, a rushed shot that keeps crashing may take the whole night from the others,**
+since all of its retries go ahead of their batches. So may one that you've released.
+
 The old queue ignores a rush, and a rush has no row in the table of changes.
 
 ## What's proved

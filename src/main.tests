@@ -1126,3 +1126,68 @@ test "a bad frame outside the range crashes only if that revision is extended to
     expect run_command("", input: input) == CommandResult { stdout: "{expected}\n" }
   })
 }
+
+test "a rush doesn't release a held shot, which goes first once it's released" with scenarios {
+  input = """
+    0:00 join a 60
+    0:00 submit river 1-3
+    0:00 submit fort 1-2 bad 1
+    0:05 rush fort
+    0:10 revise river
+    0:15 revise river
+    0:15 release fort
+    """
+  expected = """
+    Old batches
+    started  ended    worker  shot      outcome   frames
+    0:00:00  0:03:00  a       river v1  rendered  1 2 3
+    0:03:00  0:04:00  a       fort v1   failed    1 2
+    0:04:00  0:05:00  a       fort v1   failed    1 2
+    0:05:00  0:06:00  a       fort v1   failed    1 2
+    0:10:00  0:13:00  a       river v2  rendered  1 2 3
+    0:15:00  0:18:00  a       river v3  rendered  1 2 3
+
+    New batches
+    started  ended    worker  shot      outcome   frames
+    0:00:00  0:03:00  a       river v1  rendered  1 2 3
+    0:03:00  0:04:00  a       fort v1   failed    1 2
+    0:10:00  0:13:00  a       river v2  rendered  1 2 3
+    0:15:00  0:16:00  a       fort v1   failed    1
+    0:16:00  0:17:00  a       fort v1   rendered  2
+    0:17:00  0:20:00  a       river v3  rendered  1 2 3
+
+    Frames waiting before and after each change
+    time     shot   change  old     new
+    0:10:00  river  revise  0 -> 3  0 -> 3
+    0:15:00  river  revise  0 -> 3  0 -> 3
+
+    Holds
+    shot     from     until    ended by  strikes
+    fort v1  0:04:00  0:15:00  release   1 2
+
+    Shots
+    shot   current  old waste  new waste  old                    new
+    river  v3 1-3           6          6  finished               finished
+    fort   v1 1-2           3          2  unfinished, 2 lacking  unfinished, 1 lacking (bad: 1)
+
+    Renders
+                                    old  new
+    made                             12   12
+    kept                              3    4
+    wasted                            9    8
+      revised after it arrived        6    6
+      revised before it arrived       0    0
+      overwritten by a late result    0    0
+      trimmed off                     0    0
+      already rendered                0    0
+      in a failed batch               3    2
+      lost with a worker              0    0
+
+    Only the old queue calls finished: (none)
+    Only the new tracker calls finished: (none)
+    """
+  with_tool(() => {
+    expect run_command("--batches --hold-after 1", input: input)
+      == CommandResult { stdout: "{expected}\n" }
+  })
+}
