@@ -58,9 +58,24 @@ crashes.
 | An extension | Queues the whole shot | Queues the added frames |
 | A failed batch | Is tried three times whole, then dropped | Is halved until each bad frame is alone |
 
-A night of 500 workers, 2,000 shots and 480,000 frames takes under two seconds, and the time grows
-with the number of batches. A frame needs about 200 bytes of memory, and nothing limits the night's
-total: ten million took 35 seconds and 2 GB.
+## Time and memory
+
+A night of 500 workers, 2,000 shots and 480,000 frames takes a few seconds. Time grows with the number
+of batches and events, and besides that:
+- Each submission, revision, trim or extension takes time by its shot's length, however few frames it
+  changes. A thousand one-frame trims of a shot of 200,000 frames took 18 seconds, with no worker.
+- So can the end of a batch whose frames were trimmed off and put back while it ran.
+
+Memory grows with the number of frames, events and batches, and nothing limits the night's total. Every
+batch that ends is kept until the report, so a small `--batch-size` needs more, and so do retries and
+rendering a shot again. `--batches` needs more still, since the whole list is built before it's printed.
+
+| Frames, each rendered once | Options | Memory |
+|-|-|-|
+| A million | None | 200 MB |
+| A million | `--batch-size 1` | 440 MB |
+| A million | `--batch-size 1 --batches` | 1 GB |
+| Ten million, which took 35 seconds | None | 2 GB |
 
 ## Holds
 
