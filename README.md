@@ -13,8 +13,15 @@ Building needs Go 1.23 or later and a C compiler. Keep the `.foreign` folder bes
 
 The first run prints [this report](examples/monsoon.report). `--batch-size` is 8 unless you set it,
 `--batches` lists every batch that ended, and `--hold-after N` [sets crashing shots aside](#holds).
-The exit code is 0 after a report, 1 for a mistake in the night, 2 for a wrong option or an unreadable
-file, and 3 if output was lost.
+
+| Exit code | Meaning |
+|-|-|
+| 0 | The report was printed. |
+| 1 | The night has a mistake. |
+| 2 | An option is wrong, the night's file can't be read, or the `.foreign` folder is missing. |
+| 3 | Output was lost. |
+| 101 | The program panicked, with a message and no report. Either the Go code's process died or couldn't be used, as under a file size limit of 100 KB, or [a check](#whats-checked-as-it-runs) found a bug in the program. |
+| 102 | Memory ran out. If it's the Go code's process that runs out, the code is 101. |
 
 ## A night
 

@@ -17,6 +17,13 @@ code=0
 test "$code" = 3
 grep -q 'the output is incomplete' err
 
+# The Go code can't be used under a file size limit of 100 KB, which is 200 blocks.
+code=0
+(ulimit -f 200 && exec "$PROGRAM" night) > out 2> err || code=$?
+test "$code" = 101
+test ! -s out
+grep -q 'Panic' err
+
 # The longest range is played, and so are the highest frame numbers.
 cat > night <<'END'
 0:00 submit s 1001-1048
