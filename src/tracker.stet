@@ -152,16 +152,22 @@ pub Tracker is Scheduler {
     claim last Pool.has_idle_worker returned false
       or every _, shot in @shots { shot.is_held() or shot.backlog.next_kind() is none }
 
-    if not @start_rushed(edit pool) { return }
     for kind in Kind.all {
-      invariant @has_only_started(old self)
-      invariant not @has_rushed_work()
+      while @next_turn(kind) is some(turn) {
+        // The claims above hold after each turn.
+        invariant @has_only_started(old self)
+        invariant @leaves_held_shots(old self)
+        invariant if @has_rushed_work() { @leaves_unrushed_shots(old self) }
+        invariant if kind == :preview { @has_put_previews_first(old self) }
+        invariant every _, shot in @shots { shot.stage() >= Int(kind) }
+        invariant is_agenda_of(@agenda, @shots)
 
-      prove every name, shot in @shots {
-        (old @shots).get(name) is some(was) and shot.differs_only_in_backlog(was)
+        name = copy @shots.key_at(turn.position)
+        prove (old @shots).get(name) is some(was) and @shots[name].differs_only_in_backlog(was)
+        has_started_all = start_batches(name, edit @shots[name], turn.kind, @batch_size, edit pool)
+        relist(name, @shots, edit @agenda)
+        if not has_started_all { return }
       }
-
-      if not @start_all(kind, edit pool) { return }
     }
   }
 
@@ -244,84 +250,32 @@ fn relist(name: Str, shots: Map<Text, Shot>, edit listed: Agenda) {
   listed.set(at, shots[name].next_kind())
 }
 
-// Starts the rushed shot's batches, of every kind. Returns false if it runs out of workers.
-fn Tracker.start_rushed(edit self, edit pool: Pool) -> Bool {
-  claim before Pool.start(_, batch) {
-    (old self).is_rushed(batch.shot)
-      and (old @shots).get(batch.shot) is some(shot)
-      and batch.revision == shot.revision
-      and not shot.is_held()
-  }
+// A shot, by its position in `shots`, and the kind of batch that it's to start.
+data Turn { position: Size, kind: Kind }
 
-  claim before Pool.start(_, batch) {
-    last Shot.next_batch returned frames and frames == batch.frames
-  }
-
-  claim @has_only_started(old self)
-  claim @has_put_previews_first(old self)
-  claim @leaves_held_shots(old self) and @leaves_unrushed_shots(old self)
-  claim if result { not @has_rushed_work() } else { last Pool.has_idle_worker returned false }
-
-  at = @rushed else return true
-  while @shots.value_at(at).next_kind() is some(kind) {
-    invariant @has_only_started(old self)
-    invariant @has_put_previews_first(old self)
-    invariant @leaves_held_shots(old self) and @leaves_unrushed_shots(old self)
-    invariant is_agenda_of(@agenda, @shots)
-
-    name = copy @shots.key_at(at)
-    prove (old @shots).get(name) is some(was) and @shots[name].differs_only_in_backlog(was)
-    has_started_all = start_batches(name, edit @shots[name], kind, @batch_size, edit pool)
-    relist(name, @shots, edit @agenda)
-    if not has_started_all { return false }
-  }
-
-  true
-}
-
-// Starts every shot's batches of one kind. Returns false if it runs out of workers.
-fn Tracker.start_all(edit self, kind: Kind, edit pool: Pool) -> Bool {
+// The rushed shot has the turn while it may start a batch of any kind. Otherwise it goes to the
+// first shot that has this kind next. Returns none if there's no such shot.
+fn Tracker.next_turn(self, kind: Kind) -> Turn? {
   // No shot has anything more urgent.
   proved require every _, shot in @shots { shot.stage() >= Int(kind) }
-  proved require not @has_rushed_work()
 
-  claim before Pool.start(_, batch) {
-    (old @shots).get(batch.shot) is some(shot)
-      and batch.revision == shot.revision
-      and not shot.is_held()
+  claim if result is some(turn) {
+    turn.position < @shots.size
+      and @shots.value_at(turn.position).stage() == Int(turn.kind)
+      and if @has_rushed_work() { turn.position == @rushed } else { turn.kind == kind }
+  } else {
+    not @has_rushed_work() and every _, shot in @shots { shot.stage() > Int(kind) }
   }
 
-  claim before Pool.start(_, batch) {
-    last Shot.next_batch returned frames and frames == batch.frames
+  if @rushed is some(position) and @shots.value_at(position).next_kind() is some(rushed_kind) {
+    return Turn { position, kind: rushed_kind }
   }
 
-  claim @has_only_started(old self)
-  claim if kind == :preview { @has_put_previews_first(old self) }
-  claim @leaves_held_shots(old self)
-  claim every _, shot in @shots { shot.stage() >= Int(kind) + Int(result) }
-  claim not @has_rushed_work()
-  claim result or last Pool.has_idle_worker returned false
-
-  while @agenda.first(kind) is some(at) {
-    // The claims above hold after each shot's turn. The first two save the prover a long search.
-    invariant @has_only_started(old self)
-    invariant if kind == :preview { @has_put_previews_first(old self) }
-    invariant @leaves_held_shots(old self)
-    invariant every _, shot in @shots { shot.stage() >= Int(kind) }
-    invariant not @has_rushed_work()
-    invariant is_agenda_of(@agenda, @shots)
-
-    name = copy @shots.key_at(at)
-    prove (old @shots).get(name) is some(was) and @shots[name].differs_only_in_backlog(was)
-    has_started_all = start_batches(name, edit @shots[name], kind, @batch_size, edit pool)
-    relist(name, @shots, edit @agenda)
-    if not has_started_all { return false }
-  }
-
-  true
+  Turn { position: try @agenda.first(kind), kind }
 }
 
-// The same, for one shot.
+// Gives one shot's batches of one kind to idle workers, for as long as that's the kind that the
+// shot has next. Returns false if it runs out of workers first.
 fn start_batches(name: Str, edit shot: Shot, kind: Kind, size: BatchSize, edit pool: Pool) -> Bool {
   claim before Shot.next_batch(from, _) { from.backlog.stage() == Int(kind) }
   claim before Pool.start(_, batch) {
