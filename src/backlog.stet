@@ -8,6 +8,11 @@ pub type BatchSize = Int where it >= 1
 // The kinds of batch, most urgent first.
 pub type Kind = preview | retry | regular
 
+// Here none stands for no batch at all, which any kind is more urgent than.
+pub spec fn is_more_urgent(one: Kind?, than: Kind?) -> Bool {
+  one is some(kind) and (than is none or (than is some(other) and Int(kind) < Int(other)))
+}
+
 pub type Backlog {
   pub readonly previews: Deque<Frame>,
   // Each of these stays a batch of its own, or the halves of a failed one would be joined again.
@@ -230,16 +235,17 @@ pub fn Backlog.next_kind(self) -> Kind? {
   none
 }
 
-// The position of the most urgent kind that's waiting, which is past the last if none is.
-pub spec fn Backlog.stage(self) -> Int {
+// The most urgent kind that's waiting. Claims use this, so that a slip in `next_kind` can't change
+// what they say.
+pub spec fn Backlog.most_urgent(self) -> Kind? {
   if @previews.size > 0 {
-    0
+    :preview
   } else if @retries.size > 0 {
-    1
+    :retry
   } else if @regular.size > 0 {
-    2
+    :regular
   } else {
-    3
+    none
   }
 }
 
@@ -259,7 +265,7 @@ pub fn Backlog.next_batch(edit self, size: BatchSize) -> List<Frame> {
     result + @previews.items() == old @previews.items() and @differs_only_in_previews(old self)
   }
 
-  claim @stage() >= (old self).stage()
+  claim not is_more_urgent(@most_urgent(), than: (old self).most_urgent())
 
   // A retry goes out as it was queued, and is never joined to another.
   claim if (old self).next_kind() == :retry {

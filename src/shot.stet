@@ -1,5 +1,5 @@
 // One shot in the new tracker: what artists' changes and workers' results do to it.
-import ./backlog { Backlog, BatchSize, Kind }
+import ./backlog { Backlog, BatchSize, Kind, is_more_urgent }
 import ./frames { Frame, Range, Revision, times_in }
 import ./pictures { Pictures }
 import ./strikes { StrikeLimit, Strikes, one_crash_per_strike }
@@ -81,9 +81,9 @@ pub spec fn Shot.differs_only_in_backlog(self, other: Shot) -> Bool {
     and @is_released == other.is_released
 }
 
-// The backlog's stage, except that a held shot has nothing to start.
-pub spec fn Shot.stage(self) -> Int {
-  if @is_held() { 3 } else { @backlog.stage() }
+// The kind of batch that's ready to start, if any. It's what claims use in place of `next_kind`.
+pub spec fn Shot.ready_kind(self) -> Kind? {
+  if @is_held() { none } else { @backlog.most_urgent() }
 }
 
 // The waiting previews include both ends of the range, and the frames at each quarter of it.
@@ -257,7 +257,7 @@ pub fn Shot.next_batch(edit self, size: BatchSize) -> List<Frame> {
       @backlog.retries
     }
 
-  claim @backlog.stage() >= (old @backlog).stage()
+  claim not is_more_urgent(@backlog.most_urgent(), than: (old @backlog).most_urgent())
   claim identical(self, Shot { ..old self, backlog: @backlog, running: @running })
 
   batch = @backlog.next_batch(size)

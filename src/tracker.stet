@@ -1,6 +1,6 @@
 // The new batching and completion, for all of a night's shots. The workers are still the Go pool's.
 import ./agenda { Agenda }
-import ./backlog { BatchSize, Kind }
+import ./backlog { BatchSize, Kind, is_more_urgent }
 import ./farm { Batch, Outcome, Pool }
 import ./frames { Frame, times_in }
 import ./night { Change }
@@ -30,7 +30,7 @@ spec fn Tracker.is_rushed(self, name: Str) -> Bool {
 
 spec fn is_agenda_of(listed: Agenda, shots: Map<Text, Shot>) -> Bool {
   every at: Int, kind: Kind {
-    listed.lists(at, kind) == (0 <= at < shots.size and shots.value_at(at).stage() == Int(kind))
+    listed.lists(at, kind) == (0 <= at < shots.size and shots.value_at(at).ready_kind() == kind)
   }
 }
 
@@ -84,7 +84,11 @@ spec fn Tracker.leaves_held_shots(self, before: Tracker) -> Bool {
 }
 
 spec fn Tracker.has_rushed_work(self) -> Bool {
-  @rushed is some(at) and at < @shots.size and @shots.value_at(at).stage() < 3
+  @rushed is some(at) and at < @shots.size and @shots.value_at(at).ready_kind() is not none
+}
+
+spec fn Tracker.has_nothing_ahead_of(self, kind: Kind) -> Bool {
+  every _, shot in @shots { not is_more_urgent(shot.ready_kind(), than: kind) }
 }
 
 spec fn Tracker.leaves_unrushed_shots(self, before: Tracker) -> Bool {
@@ -159,7 +163,7 @@ pub Tracker is Scheduler {
         invariant @leaves_held_shots(old self)
         invariant if @has_rushed_work() { @leaves_unrushed_shots(old self) }
         invariant if kind == :preview { @has_put_previews_first(old self) }
-        invariant every _, shot in @shots { shot.stage() >= Int(kind) }
+        invariant @has_nothing_ahead_of(kind)
         invariant is_agenda_of(@agenda, @shots)
 
         name = copy @shots.key_at(turn.position)
@@ -256,15 +260,15 @@ data Turn { position: Size, kind: Kind }
 // The rushed shot has the turn while it may start a batch of any kind. Otherwise it goes to the
 // first shot that has this kind next. Returns none if there's no such shot.
 fn Tracker.next_turn(self, kind: Kind) -> Turn? {
-  // No shot has anything more urgent.
-  proved require every _, shot in @shots { shot.stage() >= Int(kind) }
+  proved require @has_nothing_ahead_of(kind)
 
   claim if result is some(turn) {
     turn.position < @shots.size
-      and @shots.value_at(turn.position).stage() == Int(turn.kind)
+      and @shots.value_at(turn.position).ready_kind() == turn.kind
       and if @has_rushed_work() { turn.position == @rushed } else { turn.kind == kind }
   } else {
-    not @has_rushed_work() and every _, shot in @shots { shot.stage() > Int(kind) }
+    not @has_rushed_work()
+      and every _, shot in @shots { is_more_urgent(kind, than: shot.ready_kind()) }
   }
 
   if @rushed is some(position) and @shots.value_at(position).next_kind() is some(rushed_kind) {
@@ -277,7 +281,7 @@ fn Tracker.next_turn(self, kind: Kind) -> Turn? {
 // Gives one shot's batches of one kind to idle workers, for as long as that's the kind that the
 // shot has next. Returns false if it runs out of workers first.
 fn start_batches(name: Str, edit shot: Shot, kind: Kind, size: BatchSize, edit pool: Pool) -> Bool {
-  claim before Shot.next_batch(from, _) { from.backlog.stage() == Int(kind) }
+  claim before Shot.next_batch(from, _) { from.backlog.most_urgent() == kind }
   claim before Pool.start(_, batch) {
     batch.shot == name and batch.revision == (old shot).revision and not (old shot).is_held()
   }
@@ -290,8 +294,8 @@ fn start_batches(name: Str, edit shot: Shot, kind: Kind, size: BatchSize, edit p
   }
 
   claim if kind == :preview { shot.backlog.differs_only_in_previews(old shot.backlog) }
-  claim shot.backlog.stage() >= (old shot).backlog.stage()
-  claim if result { shot.stage() != Int(kind) } else { last Pool.has_idle_worker returned false }
+  claim not is_more_urgent(shot.backlog.most_urgent(), than: (old shot).backlog.most_urgent())
+  claim if result { shot.ready_kind() != kind } else { last Pool.has_idle_worker returned false }
 
   while shot.next_kind() == kind {
     invariant shot.differs_only_in_backlog(old shot)
