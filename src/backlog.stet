@@ -1,6 +1,7 @@
 // The frames of one shot that are waiting for a worker, and how they're made into batches.
 import ./frames { Frame, Range, times_in }
 
+// The claims spell out this five and its quarters for themselves, to catch a slip in the code.
 const preview_frames = 5
 
 pub type BatchSize = Int where it >= 1
@@ -57,11 +58,17 @@ pub fn Backlog.frame_count(self) -> Int {
   @previews.size + @retries.sum(batch => batch.size) + @regular.size
 }
 
-// The waiting previews include the first of these frames, the last, and those at each quarter.
+// The waiting previews include the first of these frames, the last, and those at each quarter. This
+// has its own numbers, so that a slip in `preview_frames` or `is_previewed` can't change it too.
 pub spec fn Backlog.previews_across(self, frames: [Frame]) -> Bool {
   frames.is_empty() or every quarter in 0..=4 {
     @previews.items().has(frames[quarter * (frames.size - 1) / 4])
   }
+}
+
+// These frames' preview is waiting, and no other is.
+pub spec fn Backlog.previews_only(self, frames: [Frame]) -> Bool {
+  @previews_across(frames) and @previews.size <= 5
 }
 
 // A preview has the first frame, the last, and others evenly spaced between them.
@@ -203,7 +210,7 @@ pub spec fn Backlog.is_trim_of(self, before: Backlog, range: Range) -> Bool {
     } else {
       // The size is stated so that a caller needn't prove again that `sorted` can take the list.
       left = before.untried().filter(it => range.has(it))
-      left.size <= Size.max_items() and @previews_across(left.sorted()) and @previews.size <= 5
+      left.size <= Size.max_items() and @previews_only(left.sorted())
     }
 }
 
@@ -212,7 +219,7 @@ spec fn Backlog.untried(self) -> [Frame] { @previews.items() + @regular.items() 
 fn Backlog.choose_preview_again(edit self) {
   claim every frame: Frame { @times(frame) == (old self).times(frame) }
   claim @retries == old @retries
-  claim @previews_across((old self).untried().sorted()) and @previews.size <= 5
+  claim @previews_only((old self).untried().sorted())
 
   frames = (@previews.map(frame => frame) + @regular.map(frame => frame)).sorted()
   @previews.clear()

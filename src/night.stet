@@ -27,7 +27,8 @@ pub type Night {
   workers: Set<Text>,
   ranges: Map<Text, Range>,
 }
-  // No event gives a shot more frames than README.md allows.
+  // No event gives a shot more frames than README.md allows. These two claims spell out the limit,
+  // and don't use `max_frames`, so that they catch a slip in it.
   claim every event in @events {
     if event.action is :change(_, :submit(range, _) | :trim(range) | :extend(range)) {
       range.size() <= 200_000
@@ -36,7 +37,8 @@ pub type Night {
 
   claim every _, range in @ranges { range.size() <= 200_000 }
 
-  // No worker's or shot's name has one of the invisible characters that README.md rules out.
+  // No worker's or shot's name has one of the invisible characters that README.md rules out. This
+  // lists them again, and doesn't call `is_printable`, so that it catches a slip there.
   claim every event in @events {
     every c in event.action.name().char_list() {
       c is not '\u{200b}' | '\u{2060}' | '\u{ad}' | '\u{feff}'

@@ -86,19 +86,12 @@ pub spec fn Shot.ready_kind(self) -> Kind? {
   if @is_held() { none } else { @backlog.most_urgent() }
 }
 
-// The waiting previews include both ends of the range, and the frames at each quarter of it.
-spec fn Shot.has_scattered_preview(self) -> Bool {
-  every quarter in 0..=4 {
-    @backlog.previews.items().has(@range.first + quarter * (@range.last - @range.first) / 4)
-  }
-}
-
 pub fn Shot.new(range: Range, hold_after: StrikeLimit? = none) -> Shot {
   claim result.revision == 1 and result.range == range and result.bad_frames.is_empty()
   claim every frame: Frame { result.queued(frame) == Int(range.has(frame)) }
   claim every frame: Frame { result.picture(frame) is none }
   claim result.backlog.frames().size == range.size()
-  claim result.has_scattered_preview() and result.backlog.previews.size <= 5
+  claim result.backlog.previews_only(range.frames())
   claim result.hold_after == hold_after and result.strikes.batches.is_empty()
   claim not result.is_released
 
@@ -151,7 +144,7 @@ pub fn Shot.revise(edit self) {
   claim @revision == old @revision + 1 and @range == old @range and @bad_frames.is_empty()
   claim every frame: Frame { @queued(frame) == Int(@range.has(frame)) }
   claim @backlog.frames().size == @range.size()
-  claim @has_scattered_preview() and @backlog.previews.size <= 5
+  claim @backlog.previews_only(@range.frames())
   claim identical(@pictures, old @pictures)
   claim not @is_finished()
   claim @strikes.batches.is_empty() and not @is_released and not @is_held()
@@ -364,10 +357,9 @@ pub fn Shot.isolate(edit self, revision: Revision, batch: [Frame]) {
     }
   }
 
-  // A failed batch never comes back whole, so it can't go on failing for ever.
+  // A failed batch comes back in halves and never whole, so it can't go on failing for ever.
   claim if batch.size != 1 {
-    @backlog.adds_retries(old @backlog, most: batch.size - 1)
-      and @backlog.adds_retries(old @backlog, most: (batch.size + 1) / 2)
+    @backlog.adds_retries(old @backlog, most: (batch.size + 1) / 2)
   }
 
   claim @revision == old @revision and @range == old @range and identical(@pictures, old @pictures)
