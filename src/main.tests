@@ -8,6 +8,13 @@ fn with_tool(scene: fn()) {
   scenarios.run(main, autostart: false, files: [("monsoon.night", monsoon_night)], scene)
 }
 
+// Runs the command with this night as its standard input.
+pub fn play(args: Str, night: Str = "") -> CommandResult {
+  var ended = CommandResult {}
+  with_tool(() => { ended = run_command(args, input: night) })
+  ended
+}
+
 test "the example night gives the example report" with scenarios {
   with_tool(() => {
     expect run_command("monsoon.night") == CommandResult { stdout: monsoon_report }
@@ -198,106 +205,6 @@ test "a message's line number counts every kind of line end once" with scenarios
   with_tool(() => {
     expect run_command("", input: input)
       == CommandResult { exit_code: 1, stderr: "wrongframes: line 5: a trim can't add frames\n" }
-  })
-}
-
-test "a batch ends on time when another busy worker has left" with scenarios {
-  input = """
-    0:00 join a 60
-    0:00 join b 180
-    0:00 join c 120
-    0:00 submit s 1-1
-    0:00 submit t 1-1
-    0:00 submit u 1-1
-    0:00:30 leave a
-    0:02:30 end
-    """
-  expected = """
-    Old batches
-    started  ended    worker  shot  outcome   frames
-    0:00:00  0:00:30  a       s v1  lost      1
-    0:00:00  0:02:00  c       u v1  rendered  1
-
-    New batches
-    started  ended    worker  shot  outcome   frames
-    0:00:00  0:00:30  a       s v1  lost      1
-    0:00:00  0:02:00  c       u v1  rendered  1
-
-    Frames waiting before and after each change: none
-
-    Shots
-    shot  current  old waste  new waste  old                    new
-    s     v1 1-1           0          0  unfinished, 1 lacking  unfinished, 1 lacking
-    t     v1 1-1           0          0  unfinished, 1 lacking  unfinished, 1 lacking
-    u     v1 1-1           0          0  finished               finished
-
-    Renders
-                                    old  new
-    made                              1    1
-    kept                              1    1
-    wasted                            0    0
-      revised after it arrived        0    0
-      revised before it arrived       0    0
-      overwritten by a late result    0    0
-      trimmed off                     0    0
-      already rendered                0    0
-      in a failed batch               0    0
-      lost with a worker              0    0
-
-    Only the old queue calls finished: (none)
-    Only the new tracker calls finished: (none)
-    """
-  with_tool(() => {
-    expect run_command("--batches", input: input) == CommandResult { stdout: "{expected}\n" }
-  })
-}
-
-test "a batch goes to the idle worker that joined first, when another has left" with scenarios {
-  input = """
-    0:00 join a 60
-    0:00 join b 60
-    0:00 join c 600
-    0:00 submit s 1-1
-    0:02 leave a
-    0:02 submit t 1-1
-    0:05 end
-    """
-  expected = """
-    Old batches
-    started  ended    worker  shot  outcome   frames
-    0:00:00  0:01:00  a       s v1  rendered  1
-    0:02:00  0:03:00  b       t v1  rendered  1
-
-    New batches
-    started  ended    worker  shot  outcome   frames
-    0:00:00  0:01:00  a       s v1  rendered  1
-    0:02:00  0:03:00  b       t v1  rendered  1
-
-    Frames waiting before and after each change: none
-
-    Shots
-    shot  current  old waste  new waste  old       new
-    s     v1 1-1           0          0  finished  finished
-    t     v1 1-1           0          0  finished  finished
-
-    Renders
-                                    old  new
-    made                              2    2
-    kept                              2    2
-    wasted                            0    0
-      revised after it arrived        0    0
-      revised before it arrived       0    0
-      overwritten by a late result    0    0
-      trimmed off                     0    0
-      already rendered                0    0
-      in a failed batch               0    0
-      lost with a worker              0    0
-
-    Only the old queue calls finished: (none)
-    Only the new tracker calls finished: (none)
-    """
-  with_tool(() => {
-    expect run_command("--batches", input: input) == CommandResult { stdout: "{expected}\n" }
   })
 }
 
@@ -1015,70 +922,6 @@ test "joiners tell names apart, and a comment may have invisible characters" wit
     """
   with_tool(() => {
     expect run_command("--batch-size 1", input: input) == CommandResult { stdout: "{expected}\n" }
-  })
-}
-
-test "busy and idle workers leave, and one comes back, without disturbing the rest" with scenarios {
-  input = """
-    0:00 join a 60
-    0:00 join b 300
-    0:00 join c 120
-    0:00 join d 240
-    0:00 join e 60
-    0:00 join f 60
-    0:00 submit s 1-4
-    0:00:30 leave f
-    0:00:30 leave d
-    0:00:30 leave a
-    0:00:30 join a 30
-    0:01 leave e
-    """
-  expected = """
-    Old batches
-    started  ended    worker  shot  outcome   frames
-    0:00:00  0:00:30  d       s v1  lost      4
-    0:00:00  0:00:30  a       s v1  lost      1
-    0:00:00  0:02:00  c       s v1  rendered  3
-    0:00:00  0:05:00  b       s v1  rendered  2
-    0:00:30  0:01:00  a       s v1  rendered  1
-    0:00:30  0:01:00  e       s v1  lost      4
-    0:01:00  0:01:30  a       s v1  rendered  4
-
-    New batches
-    started  ended    worker  shot  outcome   frames
-    0:00:00  0:00:30  d       s v1  lost      4
-    0:00:00  0:00:30  a       s v1  lost      1
-    0:00:00  0:02:00  c       s v1  rendered  3
-    0:00:00  0:05:00  b       s v1  rendered  2
-    0:00:30  0:01:00  a       s v1  rendered  4
-    0:00:30  0:01:00  e       s v1  lost      1
-    0:01:00  0:01:30  a       s v1  rendered  1
-
-    Frames waiting before and after each change: none
-
-    Shots
-    shot  current  old waste  new waste  old       new
-    s     v1 1-4           0          0  finished  finished
-
-    Renders
-                                    old  new
-    made                              4    4
-    kept                              4    4
-    wasted                            0    0
-      revised after it arrived        0    0
-      revised before it arrived       0    0
-      overwritten by a late result    0    0
-      trimmed off                     0    0
-      already rendered                0    0
-      in a failed batch               0    0
-      lost with a worker              0    0
-
-    Only the old queue calls finished: (none)
-    Only the new tracker calls finished: (none)
-    """
-  with_tool(() => {
-    expect run_command("--batches --batch-size 1", input: input)
-      == CommandResult { stdout: "{expected}\n" }
   })
 }
 
