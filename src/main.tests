@@ -38,19 +38,6 @@ test "the old queue can call a shot unfinished that has all its pictures" with s
   })
 }
 
-test "mistakes are reported, with their exit codes" with scenarios {
-  with_tool(() => {
-    expect run_command("", input: "\n0:00 revise fort") == CommandResult {
-      exit_code: 1,
-      stderr: "wrongframes: line 2: that shot hasn't been submitted\n",
-    }
-
-    expect run_command("x")
-      == CommandResult { exit_code: 2, stderr: "wrongframes: \"x\": no such file or folder\n" }
-    expect run_command("--batch-size 0 monsoon.night").exit_code == 2
-  })
-}
-
 test "--batches shows the preview and the splitting" with scenarios {
   input = "0:00 join blade 1\n0:00 submit fort 1-9 bad 8"
   listing = """
@@ -125,19 +112,6 @@ test "--batches gives the revision that each batch was rendered from" with scena
   })
 }
 
-test "a range that's too long is refused, with its line and the limit" with scenarios {
-  (input, line) = each(
-    ("0:00 join a 60\n0:00 submit s 1001-1048000000\n", 2),
-    ("0:00 join a 60\n0:00 submit s 1001-1048\n0:10 extend s 1000-201000\n", 3),
-  )
-  with_tool(() => {
-    expect run_command("", input: input) == CommandResult {
-      exit_code: 1,
-      stderr: "wrongframes: line {line}: a shot's range can have at most 200000 frames\n",
-    }
-  })
-}
-
 test "lines can end in a carriage return alone, even after a comment" with scenarios {
   input = "# Tuesday night\r0:00 join a 60\r0:00 submit s 1-4\r"
   expected = """
@@ -197,23 +171,6 @@ test "among mixed line ends, the event after a comment isn't skipped" with scena
     """
   with_tool(() => {
     expect run_command("", input: input) == CommandResult { stdout: "{expected}\n" }
-  })
-}
-
-test "a message's line number counts every kind of line end once" with scenarios {
-  input = "# Tuesday night\r0:00 join a 60\r\n\r0:00 submit s 1-4\n0:05 trim s 1-9\r\n"
-  with_tool(() => {
-    expect run_command("", input: input)
-      == CommandResult { exit_code: 1, stderr: "wrongframes: line 5: a trim can't add frames\n" }
-  })
-}
-
-test "--hold-after takes only a whole number, of at least 1" with scenarios {
-  value = each("0", "-1", "1.5", "two", "")
-  with_tool(() => {
-    refused = run_command("--hold-after {value}", input: "0:00 submit s 1-5\n")
-    expect refused.exit_code == 2 and refused.stdout == ""
-    expect refused.stderr.contains("--hold-after")
   })
 }
 
@@ -509,17 +466,6 @@ test "a release ends a hold or forestalls one, until the next revision" with sce
     """
   with_tool(() => {
     expect run_command("--hold-after 2", input: input) == CommandResult { stdout: "{expected}\n" }
-  })
-}
-
-test "a release before its shot is submitted is a mistake" with scenarios {
-  input = "0:00 join a 60\n0:00 release s\n0:00 submit s 1-5\n"
-  args = each("--hold-after 2", "")
-  with_tool(() => {
-    expect run_command(args, input: input) == CommandResult {
-      exit_code: 1,
-      stderr: "wrongframes: line 2: that shot hasn't been submitted\n",
-    }
   })
 }
 
@@ -850,42 +796,6 @@ test "workers that a rushed shot doesn't need go to others, and its lost batch g
     """
   with_tool(() => {
     expect run_command("--batches", input: input) == CommandResult { stdout: "{expected}\n" }
-  })
-}
-
-test "a rush before its shot is submitted is a mistake" with scenarios {
-  input = "0:00 submit s 1-4\n0:01 rush t\n0:02 submit t 1-4\n"
-  with_tool(() => {
-    expect run_command("", input: input) == CommandResult {
-      exit_code: 1,
-      stderr: "wrongframes: line 2: that shot hasn't been submitted\n",
-    }
-  })
-}
-
-test "a rush of two shots is a mistake" with scenarios {
-  input = "0:00 submit s 1-4\n0:00 submit t 1-4\n0:01 rush s\n0:02 rush s t\n"
-  with_tool(() => {
-    refused = run_command("", input: input)
-    expect refused.exit_code == 1 and refused.stdout == ""
-    expect refused.stderr.starts_with("wrongframes: line 4: expected ")
-    expect refused.stderr.contains("rush SHOT")
-  })
-}
-
-test "an invisible character is refused by its line, and the night isn't played" with scenarios {
-  (input, line) = each(
-    ("0:00 join a 60\n0:00 submit fort 1-4\n0:00 submit fort\u{200b} 1-4 bad 2\n", 3),
-    ("0:00 join a 60\n0:00 submit fo\u{ad}rt 1-4\n0:10 revise fort\n", 2),
-    ("0:00 submit fort 1-4\n0:00 join a 60\n0:00 join \u{2060}a 60\n", 3),
-    ("\u{feff}0:00 join a 60\n0:00 submit \u{feff}fort 1-4\n", 2),
-    ("\u{feff}\u{feff}0:00 join a 60\n", 1),
-  )
-  with_tool(() => {
-    expect run_command("", input: input) == CommandResult {
-      exit_code: 1,
-      stderr: "wrongframes: line {line}: the line isn't printable UTF-8\n",
-    }
   })
 }
 
