@@ -1,7 +1,7 @@
 // These tests run the real main, with the real Go code, on a simulated machine.
 import server/scenarios { CommandResult, run_command }
 
-const monsoon_night: Str = embed "../examples/monsoon.night"
+pub const monsoon_night: Str = embed "../examples/monsoon.night"
 const monsoon_report: Str = embed "../examples/monsoon.report"
 
 fn with_tool(scene: fn()) {
@@ -171,330 +171,6 @@ test "among mixed line ends, the event after a comment isn't skipped" with scena
     """
   with_tool(() => {
     expect run_command("", input: input) == CommandResult { stdout: "{expected}\n" }
-  })
-}
-
-test "a shot that crashes on every frame is held, and the next one is rendered" with scenarios {
-  input = """
-    0:00 join a 60
-    0:00 submit fort 1-9 bad 1 2 3 4 5 6 7 8 9
-    0:00 submit rain 1-9
-    0:16 end
-    """
-  expected = """
-    Old batches
-    started  ended    worker  shot     outcome   frames
-    0:00:00  0:01:00  a       fort v1  failed    1 2 3 4 5 6 7 8
-    0:01:00  0:02:00  a       fort v1  failed    9
-    0:02:00  0:03:00  a       fort v1  failed    1 2 3 4 5 6 7 8
-    0:03:00  0:04:00  a       fort v1  failed    9
-    0:04:00  0:05:00  a       fort v1  failed    1 2 3 4 5 6 7 8
-    0:05:00  0:06:00  a       fort v1  failed    9
-    0:06:00  0:14:00  a       rain v1  rendered  1 2 3 4 5 6 7 8
-    0:14:00  0:15:00  a       rain v1  rendered  9
-
-    New batches
-    started  ended    worker  shot     outcome   frames
-    0:00:00  0:01:00  a       fort v1  failed    1 3 5 7 9
-    0:01:00  0:06:00  a       rain v1  rendered  1 3 5 7 9
-    0:06:00  0:07:00  a       fort v1  failed    1 3
-    0:07:00  0:08:00  a       fort v1  failed    1
-    0:08:00  0:09:00  a       fort v1  failed    3
-    0:09:00  0:10:00  a       fort v1  failed    5 7 9
-    0:10:00  0:14:00  a       rain v1  rendered  2 4 6 8
-
-    Frames waiting before and after each change: none
-
-    Holds
-    shot     from     until  ended by  strikes
-    fort v1  0:10:00  -      -         1 | 3 | 5 7 9
-
-    Shots
-    shot  current  old waste  new waste  old                    new
-    fort  v1 1-9           6          5  unfinished, 9 lacking  held, 9 lacking (bad: 1 3)
-    rain  v1 1-9           0          0  finished               finished
-
-    Renders
-                                    old  new
-    made                             15   14
-    kept                              9    9
-    wasted                            6    5
-      revised after it arrived        0    0
-      revised before it arrived       0    0
-      overwritten by a late result    0    0
-      trimmed off                     0    0
-      already rendered                0    0
-      in a failed batch               6    5
-      lost with a worker              0    0
-
-    Only the old queue calls finished: (none)
-    Only the new tracker calls finished: (none)
-    """
-  with_tool(() => {
-    expect run_command("--hold-after 3 --batches", input: input)
-      == CommandResult { stdout: "{expected}\n" }
-  })
-}
-
-test "an old revision's failure and one bad frame don't add up to a hold" with scenarios {
-  input = """
-    0:00 join a 60
-    0:00 submit s 1-13 bad 1
-    0:00:30 revise s bad 8
-    """
-  expected = """
-    Frames waiting before and after each change
-    time     shot  change  old      new
-    0:00:30  s     revise  5 -> 13  8 -> 13
-
-    Holds: none
-
-    Shots
-    shot  current  old waste  new waste  old                    new
-    s     v2 1-13         17          9  unfinished, 8 lacking  unfinished, 1 lacking (bad: 8)
-
-    Renders
-                                    old  new
-    made                             22   21
-    kept                              5   12
-    wasted                           17    9
-      revised after it arrived        0    0
-      revised before it arrived       0    0
-      overwritten by a late result    0    0
-      trimmed off                     0    0
-      already rendered                0    0
-      in a failed batch              17    9
-      lost with a worker              0    0
-
-    Only the old queue calls finished: (none)
-    Only the new tracker calls finished: (none)
-    """
-  with_tool(() => {
-    expect run_command("--hold-after 2", input: input) == CommandResult { stdout: "{expected}\n" }
-  })
-}
-
-test "a hold outlasts an extension, and ends with a revision" with scenarios {
-  input = """
-    0:00 join a 60
-    0:00 submit s 1-5 bad 1 2 3 4 5
-    0:10 extend s 1-8
-    0:20 revise s
-    """
-  expected = """
-    Frames waiting before and after each change
-    time     shot  change         old     new
-    0:10:00  s     extend to 1-8  0 -> 8  3 -> 6
-    0:20:00  s     revise         0 -> 8  6 -> 8
-
-    Holds
-    shot  from     until    ended by  strikes
-    s v1  0:04:00  0:20:00  revise    1 | 2
-
-    Shots
-    shot  current  old waste  new waste  old       new
-    s     v2 1-8           6          4  finished  finished
-
-    Renders
-                                    old  new
-    made                             14   12
-    kept                              8    8
-    wasted                            6    4
-      revised after it arrived        0    0
-      revised before it arrived       0    0
-      overwritten by a late result    0    0
-      trimmed off                     0    0
-      already rendered                0    0
-      in a failed batch               6    4
-      lost with a worker              0    0
-
-    Only the old queue calls finished: (none)
-    Only the new tracker calls finished: (none)
-    """
-  with_tool(() => {
-    expect run_command("--hold-after 2", input: input) == CommandResult { stdout: "{expected}\n" }
-  })
-}
-
-test "a trim that cuts into the strikes ends a hold" with scenarios {
-  input = """
-    0:00 join a 60
-    0:00 join b 60
-    0:00 submit s 1-9 bad 8 9
-    0:10 trim s 1-7
-    """
-  expected = """
-    Frames waiting before and after each change
-    time     shot  change       old     new
-    0:10:00  s     trim to 1-7  0 -> 0  7 -> 5
-
-    Holds
-    shot  from     until    ended by  strikes
-    s v1  0:05:00  0:10:00  trim      1 3 5 7 9 | 2 4 6 8
-
-    Shots
-    shot  current  old waste  new waste  old       new
-    s     v1 1-7          19          9  finished  finished
-
-    Renders
-                                    old  new
-    made                             26   16
-    kept                              7    7
-    wasted                           19    9
-      revised after it arrived        0    0
-      revised before it arrived       0    0
-      overwritten by a late result    0    0
-      trimmed off                     0    0
-      already rendered                0    0
-      in a failed batch              19    9
-      lost with a worker              0    0
-
-    Only the old queue calls finished: (none)
-    Only the new tracker calls finished: (none)
-    """
-  with_tool(() => {
-    expect run_command("--hold-after 2", input: input) == CommandResult { stdout: "{expected}\n" }
-  })
-}
-
-test "a batch that fails during a hold is a strike, so the hold outlasts a trim" with scenarios {
-  input = """
-    0:00 join a 60
-    0:00 join b 60
-    0:00 join c 120
-    0:00 join d 600
-    0:00 join e 180
-    0:00 submit s 1-9 bad 1 5 6
-    0:05 leave d
-    0:10 trim s 2-9
-    """
-  expected = """
-    Old batches
-    started  ended    worker  shot  outcome   frames
-    0:00:00  0:01:00  a       s v1  failed    1 2
-    0:00:00  0:02:00  b       s v1  rendered  3 4
-    0:00:00  0:02:00  c       s v1  failed    5 6
-    0:00:00  0:03:00  e       s v1  rendered  9
-    0:00:00  0:05:00  d       s v1  lost      7 8
-    0:01:00  0:02:00  a       s v1  failed    1 2
-    0:02:00  0:03:00  a       s v1  failed    1 2
-    0:02:00  0:03:00  b       s v1  failed    5 6
-    0:03:00  0:04:00  a       s v1  failed    5 6
-    0:05:00  0:07:00  a       s v1  rendered  7 8
-
-    New batches
-    started  ended    worker  shot  outcome   frames
-    0:00:00  0:01:00  a       s v1  failed    1 3
-    0:00:00  0:01:00  b       s v1  failed    5 7
-    0:00:00  0:02:00  c       s v1  rendered  9
-    0:00:00  0:03:00  e       s v1  failed    6 8
-    0:00:00  0:05:00  d       s v1  lost      2 4
-
-    Frames waiting before and after each change
-    time     shot  change       old     new
-    0:10:00  s     trim to 2-9  0 -> 0  8 -> 7
-
-    Holds
-    shot  from     until  ended by  strikes
-    s v1  0:01:00  -      -         1 3 | 5 7
-
-    Shots
-    shot  current  old waste  new waste  old                    new
-    s     v1 2-9           6          3  unfinished, 3 lacking  held, 7 lacking
-
-    Renders
-                                    old  new
-    made                             11    4
-    kept                              5    1
-    wasted                            6    3
-      revised after it arrived        0    0
-      revised before it arrived       0    0
-      overwritten by a late result    0    0
-      trimmed off                     0    0
-      already rendered                0    0
-      in a failed batch               6    3
-      lost with a worker              0    0
-
-    Only the old queue calls finished: (none)
-    Only the new tracker calls finished: (none)
-    """
-  with_tool(() => {
-    expect run_command("--hold-after 2 --batch-size 2 --batches", input: input)
-      == CommandResult { stdout: "{expected}\n" }
-  })
-}
-
-test "a release ends a hold or forestalls one, until the next revision" with scenarios {
-  input = """
-    0:00 join a 60
-    0:00 submit s 1-5 bad 1 2
-    0:00 submit t 1-5 bad 1 2
-    0:00 release t
-    0:20 release s
-    0:30 revise s bad 1 2
-    """
-  expected = """
-    Frames waiting before and after each change
-    time     shot  change  old     new
-    0:30:00  s     revise  0 -> 5  0 -> 5
-
-    Holds
-    shot  from     until    ended by  strikes
-    s v1  0:05:00  0:20:00  release   1 | 2
-    s v2  0:34:00  -        -         1 | 2
-
-    Shots
-    shot  current  old waste  new waste  old                    new
-    s     v2 1-5           6         11  unfinished, 5 lacking  held, 5 lacking (bad: 1 2)
-    t     v1 1-5           3          4  unfinished, 5 lacking  unfinished, 2 lacking (bad: 1 2)
-
-    Renders
-                                    old  new
-    made                              9   18
-    kept                              0    3
-    wasted                            9   15
-      revised after it arrived        0    3
-      revised before it arrived       0    0
-      overwritten by a late result    0    0
-      trimmed off                     0    0
-      already rendered                0    0
-      in a failed batch               9   12
-      lost with a worker              0    0
-
-    Only the old queue calls finished: (none)
-    Only the new tracker calls finished: (none)
-    """
-  with_tool(() => {
-    expect run_command("--hold-after 2", input: input) == CommandResult { stdout: "{expected}\n" }
-  })
-}
-
-test "without --hold-after, a release changes nothing" with scenarios {
-  input = monsoon_night.replace("2:10 leave", "1:00 release crowd_040\n2:10 leave")
-  expect input != monsoon_night
-  with_tool(() => {
-    expect run_command("--batches", input: input) == run_command("--batches monsoon.night")
-  })
-}
-
-test "holds that begin together go by their workers, and one that ends at once has a row"
-    with scenarios {
-  input = """
-    0:00 join a 30
-    0:00 join b 60
-    0:00 submit rain 1-1
-    0:00 submit fort 1-2 bad 1
-    0:00 submit diya 1-2 bad 1
-    0:01 release fort
-    """
-  rows = """
-    Holds
-    shot     from     until    ended by  strikes
-    diya v1  0:01:00  -        -         1 2
-    fort v1  0:01:00  0:01:00  release   1 2
-    """
-  with_tool(() => {
-    expect run_command("--hold-after 1", input: input).stdout.contains("\n\n{rows}\n\nShots\n")
   })
 }
 
