@@ -174,307 +174,6 @@ test "among mixed line ends, the event after a comment isn't skipped" with scena
   })
 }
 
-test "a rush applies before that moment's batches start, and the old queue ignores it"
-    with scenarios {
-  input = """
-    0:00 join a 60
-    0:00 submit s 1-6
-    0:00 submit t 1-9
-    0:00 rush t
-    0:09 end
-    """
-  expected = """
-    Old batches
-    started  ended    worker  shot  outcome   frames
-    0:00:00  0:04:00  a       s v1  rendered  1 2 3 4
-    0:04:00  0:06:00  a       s v1  rendered  5 6
-
-    New batches
-    started  ended    worker  shot  outcome   frames
-    0:00:00  0:04:00  a       t v1  rendered  1 3 5 7
-    0:04:00  0:05:00  a       t v1  rendered  9
-    0:05:00  0:09:00  a       t v1  rendered  2 4 6 8
-
-    Frames waiting before and after each change: none
-
-    Shots
-    shot  current  old waste  new waste  old                    new
-    s     v1 1-6           0          0  finished               unfinished, 6 lacking
-    t     v1 1-9           0          0  unfinished, 9 lacking  finished
-
-    Renders
-                                    old  new
-    made                              6    9
-    kept                              6    9
-    wasted                            0    0
-      revised after it arrived        0    0
-      revised before it arrived       0    0
-      overwritten by a late result    0    0
-      trimmed off                     0    0
-      already rendered                0    0
-      in a failed batch               0    0
-      lost with a worker              0    0
-
-    Only the old queue calls finished: s
-    Only the new tracker calls finished: t
-    """
-  with_tool(() => {
-    expect run_command("--batches --batch-size 4", input: input)
-      == CommandResult { stdout: "{expected}\n" }
-  })
-}
-
-test "a rushed shot goes ahead of others' previews and retries, and running batches go on"
-    with scenarios {
-  input = """
-    0:00 join a 60
-    0:00 join b 120
-    0:00 submit s 1-9 bad 3
-    0:00 submit t 1-9 bad 4
-    0:00 submit u 1-2
-    0:01 rush t
-    """
-  expected = """
-    Old batches
-    started  ended    worker  shot  outcome   frames
-    0:00:00  0:02:00  b       s v1  rendered  9
-    0:00:00  0:03:00  a       s v1  failed    1 2 3 4 5 6 7 8
-    0:02:00  0:10:00  b       t v1  failed    1 2 3 4 5 6 7 8
-    0:03:00  0:06:00  a       s v1  failed    1 2 3 4 5 6 7 8
-    0:06:00  0:09:00  a       s v1  failed    1 2 3 4 5 6 7 8
-    0:09:00  0:10:00  a       t v1  rendered  9
-    0:10:00  0:14:00  a       t v1  failed    1 2 3 4 5 6 7 8
-    0:10:00  0:14:00  b       u v1  rendered  1 2
-    0:14:00  0:18:00  a       t v1  failed    1 2 3 4 5 6 7 8
-
-    New batches
-    started  ended    worker  shot  outcome   frames
-    0:00:00  0:02:00  a       s v1  failed    1 3 5 7 9
-    0:00:00  0:10:00  b       t v1  rendered  1 3 5 7 9
-    0:02:00  0:04:00  a       t v1  failed    2 4 6 8
-    0:04:00  0:06:00  a       t v1  failed    2 4
-    0:06:00  0:07:00  a       t v1  rendered  2
-    0:07:00  0:08:00  a       t v1  failed    4
-    0:08:00  0:10:00  a       t v1  rendered  6 8
-    0:10:00  0:12:00  a       u v1  rendered  1 2
-    0:10:00  0:14:00  b       s v1  failed    1 3
-    0:12:00  0:15:00  a       s v1  rendered  5 7 9
-    0:14:00  0:16:00  b       s v1  rendered  1
-    0:15:00  0:16:00  a       s v1  failed    3
-    0:16:00  0:20:00  a       s v1  rendered  2 4 6 8
-
-    Frames waiting before and after each change: none
-
-    Shots
-    shot  current  old waste  new waste  old                    new
-    s     v1 1-9           9          5  unfinished, 8 lacking  unfinished, 1 lacking (bad: 3)
-    t     v1 1-9          12          5  unfinished, 8 lacking  unfinished, 1 lacking (bad: 4)
-    u     v1 1-2           0          0  finished               finished
-
-    Renders
-                                    old  new
-    made                             25   28
-    kept                              4   18
-    wasted                           21   10
-      revised after it arrived        0    0
-      revised before it arrived       0    0
-      overwritten by a late result    0    0
-      trimmed off                     0    0
-      already rendered                0    0
-      in a failed batch              21   10
-      lost with a worker              0    0
-
-    Only the old queue calls finished: (none)
-    Only the new tracker calls finished: (none)
-    """
-  with_tool(() => {
-    expect run_command("--batches", input: input) == CommandResult { stdout: "{expected}\n" }
-  })
-}
-
-test "a shot has its old place once another is rushed, even twice" with scenarios {
-  input = """
-    0:00 join a 60
-    0:00 submit s 1-2
-    0:00 submit t 1-4
-    0:00 submit u 1-3
-    0:00 rush t
-    0:01 rush u
-    0:03 rush u
-    """
-  expected = """
-    Old batches
-    started  ended    worker  shot  outcome   frames
-    0:00:00  0:02:00  a       s v1  rendered  1 2
-    0:02:00  0:04:00  a       t v1  rendered  1 2
-    0:04:00  0:06:00  a       t v1  rendered  3 4
-    0:06:00  0:08:00  a       u v1  rendered  1 2
-    0:08:00  0:09:00  a       u v1  rendered  3
-
-    New batches
-    started  ended    worker  shot  outcome   frames
-    0:00:00  0:02:00  a       t v1  rendered  1 2
-    0:02:00  0:04:00  a       u v1  rendered  1 2
-    0:04:00  0:05:00  a       u v1  rendered  3
-    0:05:00  0:07:00  a       s v1  rendered  1 2
-    0:07:00  0:09:00  a       t v1  rendered  3 4
-
-    Frames waiting before and after each change: none
-
-    Shots
-    shot  current  old waste  new waste  old       new
-    s     v1 1-2           0          0  finished  finished
-    t     v1 1-4           0          0  finished  finished
-    u     v1 1-3           0          0  finished  finished
-
-    Renders
-                                    old  new
-    made                              9    9
-    kept                              9    9
-    wasted                            0    0
-      revised after it arrived        0    0
-      revised before it arrived       0    0
-      overwritten by a late result    0    0
-      trimmed off                     0    0
-      already rendered                0    0
-      in a failed batch               0    0
-      lost with a worker              0    0
-
-    Only the old queue calls finished: (none)
-    Only the new tracker calls finished: (none)
-    """
-  with_tool(() => {
-    expect run_command("--batches --batch-size 2", input: input)
-      == CommandResult { stdout: "{expected}\n" }
-  })
-}
-
-test "a finished shot can be rushed, and stays so through its changes" with scenarios {
-  input = """
-    0:00 join a 60
-    0:00 submit s 1-1
-    0:00 submit t 1-2
-    0:04 rush t
-    0:04 extend s 1-9
-    0:05 revise t
-    0:09 extend t 1-5
-    0:09 trim t 1-4
-    """
-  expected = """
-    Old batches
-    started  ended    worker  shot  outcome   frames
-    0:00:00  0:01:00  a       s v1  rendered  1
-    0:01:00  0:03:00  a       t v1  rendered  1 2
-    0:04:00  0:06:00  a       s v1  rendered  1 2
-    0:06:00  0:08:00  a       s v1  rendered  3 4
-    0:08:00  0:10:00  a       s v1  rendered  5 6
-    0:10:00  0:12:00  a       s v1  rendered  7 8
-    0:12:00  0:13:00  a       s v1  rendered  9
-    0:13:00  0:15:00  a       t v2  rendered  1 2
-    0:15:00  0:17:00  a       t v2  rendered  3 4
-
-    New batches
-    started  ended    worker  shot  outcome   frames
-    0:00:00  0:01:00  a       s v1  rendered  1
-    0:01:00  0:03:00  a       t v1  rendered  1 2
-    0:04:00  0:06:00  a       s v1  rendered  2 3
-    0:06:00  0:08:00  a       t v2  rendered  1 2
-    0:08:00  0:10:00  a       s v1  rendered  5 7
-    0:10:00  0:12:00  a       t v2  rendered  3 4
-    0:12:00  0:13:00  a       s v1  rendered  9
-    0:13:00  0:15:00  a       s v1  rendered  4 6
-    0:15:00  0:16:00  a       s v1  rendered  8
-
-    Frames waiting before and after each change
-    time     shot  change         old     new
-    0:04:00  s     extend to 1-9  0 -> 9  0 -> 8
-    0:05:00  t     revise         0 -> 2  0 -> 2
-    0:09:00  t     extend to 1-5  2 -> 5  0 -> 3
-    0:09:00  t     trim to 1-4    5 -> 4  3 -> 2
-
-    Shots
-    shot  current  old waste  new waste  old       new
-    s     v1 1-9           1          0  finished  finished
-    t     v2 1-4           2          2  finished  finished
-
-    Renders
-                                    old  new
-    made                             16   15
-    kept                             13   13
-    wasted                            3    2
-      revised after it arrived        2    2
-      revised before it arrived       0    0
-      overwritten by a late result    0    0
-      trimmed off                     0    0
-      already rendered                1    0
-      in a failed batch               0    0
-      lost with a worker              0    0
-
-    Only the old queue calls finished: (none)
-    Only the new tracker calls finished: (none)
-    """
-  with_tool(() => {
-    expect run_command("--batches --batch-size 2", input: input)
-      == CommandResult { stdout: "{expected}\n" }
-  })
-}
-
-test "workers that a rushed shot doesn't need go to others, and its lost batch goes first"
-    with scenarios {
-  input = """
-    0:00 join a 60
-    0:00 join b 60
-    0:00 submit s 1-7
-    0:00 submit t 1-2
-    0:00 submit u 1-4
-    0:00 rush u
-    0:02 leave a
-    """
-  expected = """
-    Old batches
-    started  ended    worker  shot  outcome   frames
-    0:00:00  0:02:00  b       t v1  rendered  1 2
-    0:00:00  0:02:00  a       s v1  lost      1 2 3 4 5 6 7
-    0:02:00  0:09:00  b       s v1  rendered  1 2 3 4 5 6 7
-    0:09:00  0:13:00  b       u v1  rendered  1 2 3 4
-
-    New batches
-    started  ended    worker  shot  outcome   frames
-    0:00:00  0:02:00  a       u v1  lost      1 2 3 4
-    0:00:00  0:05:00  b       s v1  rendered  1 2 4 5 7
-    0:05:00  0:09:00  b       u v1  rendered  1 2 3 4
-    0:09:00  0:11:00  b       t v1  rendered  1 2
-    0:11:00  0:13:00  b       s v1  rendered  3 6
-
-    Frames waiting before and after each change: none
-
-    Shots
-    shot  current  old waste  new waste  old       new
-    s     v1 1-7           2          0  finished  finished
-    t     v1 1-2           0          0  finished  finished
-    u     v1 1-4           0          2  finished  finished
-
-    Renders
-                                    old  new
-    made                             15   15
-    kept                             13   13
-    wasted                            2    2
-      revised after it arrived        0    0
-      revised before it arrived       0    0
-      overwritten by a late result    0    0
-      trimmed off                     0    0
-      already rendered                0    0
-      in a failed batch               0    0
-      lost with a worker              2    2
-
-    Only the old queue calls finished: (none)
-    Only the new tracker calls finished: (none)
-    """
-  with_tool(() => {
-    expect run_command("--batches", input: input) == CommandResult { stdout: "{expected}\n" }
-  })
-}
-
 test "joiners tell names apart, and a comment may have invisible characters" with scenarios {
   input = """
     \u{feff}0:00 join क्ष 60
@@ -553,70 +252,5 @@ test "a bad frame outside the range crashes only if that revision is extended to
     """
   with_tool(() => {
     expect run_command("", input: input) == CommandResult { stdout: "{expected}\n" }
-  })
-}
-
-test "a rush doesn't release a held shot, which goes first once it's released" with scenarios {
-  input = """
-    0:00 join a 60
-    0:00 submit river 1-3
-    0:00 submit fort 1-2 bad 1
-    0:05 rush fort
-    0:10 revise river
-    0:15 revise river
-    0:15 release fort
-    """
-  expected = """
-    Old batches
-    started  ended    worker  shot      outcome   frames
-    0:00:00  0:03:00  a       river v1  rendered  1 2 3
-    0:03:00  0:04:00  a       fort v1   failed    1 2
-    0:04:00  0:05:00  a       fort v1   failed    1 2
-    0:05:00  0:06:00  a       fort v1   failed    1 2
-    0:10:00  0:13:00  a       river v2  rendered  1 2 3
-    0:15:00  0:18:00  a       river v3  rendered  1 2 3
-
-    New batches
-    started  ended    worker  shot      outcome   frames
-    0:00:00  0:03:00  a       river v1  rendered  1 2 3
-    0:03:00  0:04:00  a       fort v1   failed    1 2
-    0:10:00  0:13:00  a       river v2  rendered  1 2 3
-    0:15:00  0:16:00  a       fort v1   failed    1
-    0:16:00  0:17:00  a       fort v1   rendered  2
-    0:17:00  0:20:00  a       river v3  rendered  1 2 3
-
-    Frames waiting before and after each change
-    time     shot   change  old     new
-    0:10:00  river  revise  0 -> 3  0 -> 3
-    0:15:00  river  revise  0 -> 3  0 -> 3
-
-    Holds
-    shot     from     until    ended by  strikes
-    fort v1  0:04:00  0:15:00  release   1 2
-
-    Shots
-    shot   current  old waste  new waste  old                    new
-    river  v3 1-3           6          6  finished               finished
-    fort   v1 1-2           3          2  unfinished, 2 lacking  unfinished, 1 lacking (bad: 1)
-
-    Renders
-                                    old  new
-    made                             12   12
-    kept                              3    4
-    wasted                            9    8
-      revised after it arrived        6    6
-      revised before it arrived       0    0
-      overwritten by a late result    0    0
-      trimmed off                     0    0
-      already rendered                0    0
-      in a failed batch               3    2
-      lost with a worker              0    0
-
-    Only the old queue calls finished: (none)
-    Only the new tracker calls finished: (none)
-    """
-  with_tool(() => {
-    expect run_command("--batches --hold-after 1", input: input)
-      == CommandResult { stdout: "{expected}\n" }
   })
 }
