@@ -8,6 +8,7 @@ fn refused(line: Int, message: Str) -> CommandResult {
 }
 
 const unknown_shot = "that shot hasn't been submitted"
+const after_end = "the night has already ended"
 const long_range = "a shot's range can have at most 200000 frames"
 const not_printable = "the line isn't printable UTF-8"
 const bad_event = "expected join WORKER SECONDS, leave WORKER, submit|trim|extend SHOT RANGE, revise|release|rush SHOT or end"
@@ -21,6 +22,13 @@ test "a night with a mistake is refused by its line, and isn't played" with scen
 
     // A rush names two shots.
     ("0:00 submit s 1-4\n0:00 submit t 1-4\n0:01 rush s\n0:02 rush s t\n", 4, bad_event),
+
+    // An event comes after the end, though at the same time.
+    (
+      "0:00 join a 60\n0:00 submit fort 1-4\n8:00 end\n# Morning.\n8:00 revise fort\n",
+      5,
+      after_end,
+    ),
 
     // A range is too long.
     ("0:00 join a 60\n0:00 submit s 1001-1048000000\n", 2, long_range),
