@@ -5,9 +5,12 @@ import ./night { parse }
 import ./tracker { Tracker }
 
 // Returns the older queue's run, and the new tracker's.
-pub fn run_both(events: Str, batch_size: BatchSize = 8) -> (Run, Run) {
-  events_read = parse(events)
-  (run(events_read, Queue.open(batch_size)), run(events_read, Tracker(batch_size)))
+pub fn run_sides(events: Night, batch_size: BatchSize = 8) -> (Run, Run) {
+  (run(events, Queue.open(batch_size)), run(events, Tracker(batch_size)))
+}
+
+fn run_both(text: Str, batch_size: BatchSize = 8) -> (Run, Run) {
+  run_sides(parse(text), batch_size)
 }
 
 test "a slow worker's late result spoils only the older queue's shot" {

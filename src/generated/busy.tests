@@ -1,18 +1,18 @@
 // Checks both sides against what the workers delivered, on nights of many changes.
 import random
 import ../farm { Queue }
-import ../night { Night, parse, time_text }
-import ../replay { Run, run, run_both }
+import ../night { Night }
+import ../replay { Run, run, run_sides }
 import ../scheduler { Scheduler }
 import ../tracker { Tracker }
 import ./history { attempts_at, deliveries, wanted_of }
-import ./nights { SmallBatch, busy_night }
+import ./nights { SmallBatch, busy_events, busy_night, night_of }
 
 test "on a busy night, the new tracker renders every good frame and names every bad one" (
   seed: u32,
   batch_size: SmallBatch,
 ) {
-  events = parse(busy_night(seed))
+  events = busy_night(seed)
   played = run(events, Tracker(batch_size))
   expect played.attempts.all(it => 1 <= it.batch.frames.size <= batch_size)
   for name, shot in played.shots {
@@ -31,7 +31,7 @@ test "on a busy night, the new tracker never starts a frame that's rendered or n
   seed: u32,
   batch_size: SmallBatch,
 ) {
-  events = parse(busy_night(seed))
+  events = busy_night(seed)
   played = run(events, Tracker(batch_size))
   for name, shot in played.shots {
     for frame in shot.ledger.range.frames() {
@@ -50,7 +50,7 @@ test "on a busy night, the older queue keeps whichever picture came last" (
   seed: u32,
   batch_size: SmallBatch,
 ) {
-  events = parse(busy_night(seed))
+  events = busy_night(seed)
   played = run(events, Queue.open(batch_size))
   for name, shot in played.shots {
     wanted = wanted_of(events, name)
@@ -64,7 +64,7 @@ test "on a busy night, the older queue keeps whichever picture came last" (
 }
 
 test "on a busy night, the ledgers count every render that the workers made" (seed: u32) {
-  (older, newer) = run_both(busy_night(seed))
+  (older, newer) = run_sides(busy_night(seed))
   for played in [older, newer] {
     expect played.shots.values().sum(it => it.ledger.kept() + it.ledger.wasted())
       == played.attempts.sum(it => it.renders)
@@ -72,7 +72,7 @@ test "on a busy night, the ledgers count every render that the workers made" (se
 }
 
 test "on a busy night, each change's effect shows what it queued" (seed: u32) {
-  (older, newer) = run_both(busy_night(seed))
+  (older, newer) = run_sides(busy_night(seed))
   var lengths = Map<Text, Int>()
   for index, effect in newer.effects {
     in_older = older.effects[index]
@@ -92,14 +92,14 @@ test "on a busy night, each change's effect shows what it queued" (seed: u32) {
 
 // Ends a busy night as one of its last batches ends, or a second sooner, when it's still running.
 fn end_early<S: Scheduler>(seed: u32, scheduler: fn() -> S) -> (Night, Run) {
-  text = busy_night(seed)
-  whole = run(parse(text), scheduler())
-  last_event = parse(text).events.last()?.at else panic("a busy night has events")
+  var rng = random.new(seed)
+  drawn = busy_events(edit rng)
+  whole = run(night_of(drawn), scheduler())
+  last_event = drawn.last()?.at else panic("a busy night has events")
   ends = whole.attempts.map(it => it.ended).filter(time => time > last_event)
-  var rng = random.new(Int(seed) + 1)
   end = if rng.choice(ends) is some(time) { time - rng.below(2) } else { last_event }
 
-  events = parse("{text}{time_text(end)} end")
+  events = night_of(drawn, end)
   played = run(events, scheduler())
   expect played.attempts == whole.attempts.filter(it => it.ended <= end)
   (events, played)

@@ -1,11 +1,11 @@
 // Checks holds against a plain model, on nights of many crashes.
 import ../farm { Attempt, Seconds }
 import ../frames { Frame }
-import ../night { Event, Night, parse }
-import ../replay { EndedBy, Hold, HoldEnd, Run, run, run_both }
+import ../night { Event, Night }
+import ../replay { EndedBy, Hold, HoldEnd, Run, run, run_sides }
 import ../tracker { Tracker }
 import ./history { Wanted, wanted_of }
-import ./nights { SmallBatch, SmallLimit, crashing_night }
+import ./nights { SmallBatch, SmallLimit, crashing_night, night_of, with_morning_releases }
 
 // The rules for holds, written plainly from README.md.
 data ModelShot { wanted: Wanted, strikes: List<List<Frame>> = [], is_released: Bool = false }
@@ -84,7 +84,7 @@ test "on a crashing night, the holds follow the rules, and a held shot starts no
   batch_size: SmallBatch,
   limit: SmallLimit,
 ) {
-  events = parse(crashing_night(seed))
+  events = crashing_night(seed)
   played = run(events, Tracker(batch_size, limit))
   expect played.holds == expected_holds(events, played, limit)
   for hold in played.holds {
@@ -105,8 +105,8 @@ test "on a crashing night, each frame is rendered or named as bad once its shot 
   limit: SmallLimit,
   releases_all: Bool,
 ) {
-  morning = if releases_all { "9:00 release s0\n9:00 release s1" } else { "" }
-  events = parse(crashing_night(seed) + morning)
+  var events = crashing_night(seed)
+  if releases_all { events = with_morning_releases(events) }
   played = run(events, Tracker(batch_size, limit))
   for name, shot in played.shots {
     wanted = wanted_of(events, name)
@@ -120,10 +120,10 @@ test "on a crashing night, each frame is rendered or named as bad once its shot 
 }
 
 test "on a crashing night, releases change nothing on either side if holding is off" (seed: u32) {
-  text = crashing_night(seed)
-  (older, newer) = run_both(text)
-  (plain_older, plain_newer) =
-    run_both(text.lines().filter(it => not it.contains("release")).join("\n"))
+  events = crashing_night(seed)
+  unreleased = night_of(events.events.filter(it => it.action is not :release(_)))
+  (older, newer) = run_sides(events)
+  (plain_older, plain_newer) = run_sides(unreleased)
   for (played, plain) in [(older, plain_older), (newer, plain_newer)] {
     expect played.attempts == plain.attempts and played.effects == plain.effects
     expect played.holds.is_empty()

@@ -2,13 +2,13 @@
 import ../backlog { BatchSize }
 import ../farm { Batch, Outcome, Pool, Queue }
 import ../frames { Frame }
-import ../night { Change, parse }
+import ../night { Change }
 import ../replay { run }
 import ../scheduler { Scheduler }
 import ../shot { Shot }
 import ../tracker { Tracker }
 import ./history { wanted_of }
-import ./nights { SmallBatch, SmallLimit, rushed_night }
+import ./nights { SmallBatch, SmallLimit, night_of, rushed_night, with_morning_releases }
 
 // The order of batches, written plainly from README.md. It looks at every shot for each batch.
 data PlainOrder {
@@ -67,7 +67,7 @@ test "on a rushed night, batches start in the order that the rules give" (
   batch_size: SmallBatch,
   limit: SmallLimit?,
 ) {
-  events = parse(rushed_night(seed))
+  events = rushed_night(seed)
   played = run(events, Tracker(batch_size, limit))
   expected = run(events, PlainOrder { batch_size, limit })
   expect played.attempts == expected.attempts and played.effects == expected.effects
@@ -78,7 +78,7 @@ test "on a rushed night, no frame is lost, and a held shot starts nothing" (
   batch_size: SmallBatch,
   limit: SmallLimit?,
 ) {
-  events = parse(rushed_night(seed) + "9:00 release s0\n9:00 release s1\n9:00 release s2")
+  events = with_morning_releases(rushed_night(seed))
   played = run(events, Tracker(batch_size, limit))
   for name, shot in played.shots {
     wanted = wanted_of(events, name)
@@ -95,8 +95,9 @@ test "on a rushed night, no frame is lost, and a held shot starts nothing" (
 }
 
 test "on a rushed night, the older queue does what it would without the rushes" (seed: u32) {
-  text = rushed_night(seed)
-  played = run(parse(text), Queue.open(8))
-  plain = run(parse(text.lines().filter(it => not it.contains("rush")).join("\n")), Queue.open(8))
+  events = rushed_night(seed)
+  unrushed = night_of(events.events.filter(it => it.action is not :rush(_)))
+  played = run(events, Queue.open(8))
+  plain = run(unrushed, Queue.open(8))
   expect played.attempts == plain.attempts and played.effects == plain.effects
 }
