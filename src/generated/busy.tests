@@ -5,7 +5,7 @@ import ../night { Night }
 import ../replay { Run, run, run_sides }
 import ../scheduler { Scheduler }
 import ../tracker { Tracker }
-import ./history { attempts_at, deliveries, wanted_of }
+import ./history { attempts_at, deliveries, expect_rendered_or_named, wanted_of }
 import ./nights { SmallBatch, busy_events, busy_night, night_of }
 
 test "on a busy night, the new tracker renders every good frame and names every bad one" (
@@ -15,16 +15,7 @@ test "on a busy night, the new tracker renders every good frame and names every 
   events = busy_night(seed)
   played = run(events, Tracker(batch_size))
   expect played.attempts.all(it => 1 <= it.batch.frames.size <= batch_size)
-  for name, shot in played.shots {
-    wanted = wanted_of(events, name)
-    bad = wanted.range.frames().filter(frame => wanted.bad_frames.has(frame))
-    expect shot.bad_frames == bad and shot.ledger.lacking() == bad.size
-    expect shot.is_called_finished == bad.is_empty()
-    expect shot.ledger.wasted_by(:overwritten) == 0
-    for frame in wanted.range.frames() {
-      expect deliveries(events, played, name, frame).has(wanted.revision) != bad.has(frame)
-    }
-  }
+  for name, _ in played.shots { expect_rendered_or_named(events, played, name) }
 }
 
 test "on a busy night, the new tracker never starts a frame that's rendered or named as bad" (

@@ -4,7 +4,7 @@ import ../frames { Frame }
 import ../night { Event, Night }
 import ../replay { EndedBy, Hold, HoldEnd, Run, run, run_sides }
 import ../tracker { Tracker }
-import ./history { Wanted, wanted_of }
+import ./history { Wanted, expect_no_start_while_held, expect_rendered_or_named, wanted_of }
 import ./nights { SmallBatch, SmallLimit, crashing_night, night_of, with_morning_releases }
 
 // The rules for holds, written plainly from README.md.
@@ -55,7 +55,7 @@ fn HoldModel.review(edit self, name: Str, now: Seconds, cause: EndedBy?) {
   open = @holds.find_where(hold => hold.shot == name and hold.end is none)
   if shot.strikes.size >= @limit and not shot.is_released {
     // The rules never hold a shot unless that many of its frames really crash.
-    expect shot.wanted.range.frames().count(frame => shot.wanted.bad_frames.has(frame)) >= @limit
+    expect shot.wanted.bad_in_range().size >= @limit
     if open is not none { return }
     strikes = shot.strikes.sorted_by(strike => strike[0])
     @holds.push(Hold { shot: name, revision: shot.wanted.revision, from: now, strikes })
@@ -87,13 +87,7 @@ test "on a crashing night, the holds follow the rules, and a held shot starts no
   events = crashing_night(seed)
   played = run(events, Tracker(batch_size, limit))
   expect played.holds == expected_holds(events, played, limit)
-  for hold in played.holds {
-    for attempt in played.attempts {
-      if attempt.batch.shot != hold.shot or attempt.started < hold.from { continue }
-      expect hold.end is some(end) and attempt.started >= end.at
-    }
-  }
-
+  expect_no_start_while_held(played)
   for name, shot in played.shots {
     expect shot.is_held == played.holds.any(hold => hold.shot == name and hold.end is none)
   }
@@ -109,12 +103,10 @@ test "on a crashing night, each frame is rendered or named as bad once its shot 
   if releases_all { events = with_morning_releases(events) }
   played = run(events, Tracker(batch_size, limit))
   for name, shot in played.shots {
-    wanted = wanted_of(events, name)
-    bad = wanted.range.frames().filter(frame => wanted.bad_frames.has(frame))
     if shot.is_held {
-      expect not releases_all and bad.size >= limit
+      expect not releases_all and wanted_of(events, name).bad_in_range().size >= limit
     } else {
-      expect shot.bad_frames == bad and shot.ledger.lacking() == bad.size
+      expect_rendered_or_named(events, played, name)
     }
   }
 }

@@ -7,7 +7,7 @@ import ../replay { run }
 import ../scheduler { Scheduler }
 import ../shot { Shot }
 import ../tracker { Tracker }
-import ./history { wanted_of }
+import ./history { expect_no_start_while_held, expect_rendered_or_named }
 import ./nights { SmallBatch, SmallLimit, night_of, rushed_night, with_morning_releases }
 
 // The order of batches, written plainly from README.md. It looks at every shot for each batch.
@@ -80,18 +80,9 @@ test "on a rushed night, no frame is lost, and a held shot starts nothing" (
 ) {
   events = with_morning_releases(rushed_night(seed))
   played = run(events, Tracker(batch_size, limit))
-  for name, shot in played.shots {
-    wanted = wanted_of(events, name)
-    bad = wanted.range.frames().filter(frame => wanted.bad_frames.has(frame))
-    expect shot.bad_frames == bad and shot.ledger.lacking() == bad.size
-  }
-
-  for hold in played.holds {
-    end = hold.end else panic("every shot was released")
-    expect not played.attempts.any(
-      it => it.batch.shot == hold.shot and hold.from <= it.started < end.at
-    )
-  }
+  for name, _ in played.shots { expect_rendered_or_named(events, played, name) }
+  expect played.holds.all(hold => hold.end is not none)
+  expect_no_start_while_held(played)
 }
 
 test "on a rushed night, the older queue does what it would without the rushes" (seed: u32) {
