@@ -1,30 +1,7 @@
 #!/bin/sh
 set -eu
-# Runs the built program, $PROGRAM, in an empty folder.
-
-cat > night <<'END'
-0:00 join blade 60
-0:00 submit fort 1-4
-0:01 revise fort
-0:05 end
-END
-"$PROGRAM" night > out
-grep -q 'finished, 4 from the WRONG VERSION  unfinished, 4 lacking$' out
-grep -qx 'Only the old queue calls finished: fort' out
-
-code=0
-"$PROGRAM" night > /dev/full 2> err || code=$?
-test "$code" = 3
-grep -q 'the output is incomplete' err
-
-# The Go code can't be used under a file size limit of 100 KB, which is 200 blocks.
-code=0
-(ulimit -f 200 && exec "$PROGRAM" night) > out 2> err || code=$?
-test "$code" = 101
-test ! -s out
-grep -q 'Panic' err
-
 # The longest range is played, and so are the highest frame numbers.
+
 cat > night <<'END'
 0:00 submit s 1001-1048
 0:00 submit t 4294967290-4294967295

@@ -4,9 +4,13 @@ set -eu
 # 200,000 frames and takes a few seconds, or many minutes if each batch costs a search.
 
 code=0
+
+# Takes what it's trying, and then any of workers=N, shots=N and bad_per_shot=N.
 check() {
-  workers=$1 shots=$2 bad_per_shot=$3
-  night=night-$1-$2-$3
+  trying=$1
+  shift
+  local workers=1 shots=1 bad_per_shot=0 "$@"
+  night=night-$workers-$shots-$bad_per_shot
   awk -v workers="$workers" -v shots="$shots" -v bad="$bad_per_shot" 'BEGIN {
     for (w = 0; w < workers; w++) print "0:00 join w" w, 100000 + w * 7919 % 100000
     for (s = 0; s < shots; s++) {
@@ -18,22 +22,22 @@ check() {
 
   kept=$((200000 - shots * bad_per_shot))
   if ! timeout 60 "$PROGRAM" --batch-size 1 "$night" | grep "^kept  *$kept  *$kept\$" > /dev/null; then
-    echo "too slow or wrong: $workers workers, $shots shots, $bad_per_shot bad frames in each"
+    echo "too slow or wrong: $trying"
     code=1
   fi
 }
 
 # The two halves run side by side, to keep the script well under a minute.
 (
-  check 1 1 0
-  check 1 100000 0
-  check 1 100000 1
+  check "one long shot"
+  check "many short shots" shots=100000
+  check "many shots that each crash" shots=100000 bad_per_shot=1
   exit $code
 ) &
 first_half=$!
 
-check 1 1 100000
-check 100000 1 0
-check 100000 100000 1
+check "one long shot with many bad frames" bad_per_shot=100000
+check "many workers on one shot" workers=100000
+check "many workers on many shots that each crash" workers=100000 shots=100000 bad_per_shot=1
 wait $first_half
 exit $code
