@@ -38,10 +38,8 @@ Of both sides:
 - `--hold-after` and `--batch-size` are refused as out of range above 9223372036854775807.
 
 ### The new tracker
-- After the rushed shot's batches, it starts every preview, then failed and lost batches, and then the
-  rest. Within each of those, it takes shots in the order of first submission.
-- A preview is made of real renders, which count toward finishing. The rest of the shot doesn't wait
-  for it to arrive, and a trim after the whole preview has started makes no other.
+- The rest of a shot doesn't wait for its preview to arrive. A trim after the whole preview has started
+  makes no other.
 - A frame that has failed alone isn't tried again until the next revision, unless it's trimmed off and
   put back.
 - Frames that are trimmed off and put back are queued again, even if they were rendered or are still
@@ -59,11 +57,3 @@ Of both sides:
   count once as waiting, but two idle workers will both render them.
 - A late failure counts toward its three tries, and a lost batch doesn't. A revision or an extension
   gives dropped frames three more.
-
-### Counting renders
-- A render is kept if, when the report is taken, it's the stored picture of a frame in the shot's
-  range, from the current revision. Batches that are still running aren't counted at all.
-- A batch stops at its first bad frame and delivers nothing. The frames up to and including that one
-  are wasted renders. A lost batch wastes the whole frames that its worker got through.
-- A late result is wasted as "revised before it arrived", even if its frame was trimmed off too.
-  A failed or lost batch is wasted as that, even if its shot was revised or trimmed while it ran.

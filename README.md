@@ -1,18 +1,154 @@
 # Frames From the Wrong Version
 
-`wrongframes` plays one night at a render farm twice: with the studio's older Go queue, and with a
-new tracker that knows which revision each frame came from. Both use the Go code's simulated workers.
-It reports what each change queued, which renders were wasted and why, and the shots that only one
-side calls finished.
+An effects studio renders film overnight, while its artists keep changing it. Its old queue, written in
+Go, can lose track of which version a picture came from, and call work finished that isn't.
+`wrongframes` shows what that costs. It plays one night's events twice, once with the old queue and once
+with a new tracker, on the same simulated workers. It then reports what each side wasted, and what each
+calls finished. Nothing is really rendered.
 
-Building needs Go 1.23 or later and a C compiler. Keep the `.foreign` folder beside the program.
+- A **shot** is a piece of the film. It has a range of numbered **frames**, each of which is one picture.
+- A **revision** is a version of a shot. Each new one needs all of the shot's frames rendered again.
+- A **worker** is a machine that renders. It takes a **batch**, which is a few frames of one shot, and
+  delivers them together at the end. A result is **late** if its shot was revised while it ran.
+- A **render** is one worker's work on one frame. A **bad** frame crashes the renderer, so its batch fails.
+- A **preview** is five frames spread evenly across a shot, which the new tracker starts first so that
+  trouble shows early. They're real renders, and count toward finishing the shot.
 
-    stet build -o tmp/wrongframes
-    tmp/wrongframes examples/monsoon.night
-    tmp/wrongframes --batch-size 4 --batches < examples/monsoon.night
+## A first night
 
-The first run prints [this report](examples/monsoon.report). `--batch-size` is 8 unless you set it,
-`--batches` lists every batch that ended, and `--hold-after N` [sets crashing shots aside](#holds).
+In examples/tuesday.night, a slow worker takes 600 seconds for a frame, and a fast one takes 10. A shot
+of four frames is submitted, and is revised a minute later.
+
+```
+0:00 join slow 600
+0:00 join fast 10
+0:00 submit fort 1-4
+0:01 revise fort
+```
+
+Build the program and play that night. Building needs Stet, Go 1.23 or later and a C compiler. If you
+move the program, keep its `.foreign` folder beside it.
+
+```sh
+stet build -o tmp/wrongframes
+tmp/wrongframes examples/tuesday.night
+```
+
+```
+Frames waiting before and after each change
+time     shot  change  old     new
+0:01:00  fort  revise  0 -> 4  0 -> 4
+
+Shots
+shot  current  old waste  new waste  old                                 new
+fort  v2 1-4           8          4  finished, 4 from the WRONG VERSION  finished
+
+Renders
+                                old  new
+made                              8    8
+kept                              0    4
+wasted                            8    4
+  revised after it arrived        0    0
+  revised before it arrived       4    4
+  overwritten by a late result    4    0
+  trimmed off                     0    0
+  already rendered                0    0
+  in a failed batch               0    0
+  lost with a worker              0    0
+
+Only the old queue calls finished: (none)
+Only the new tracker calls finished: (none)
+```
+
+The slow worker took revision 1, and the fast one had rendered revision 2 long before that came back.
+The old queue let the late pictures overwrite the right ones, and still calls the shot finished. The new
+tracker kept the right ones.
+
+For a fuller night, see [monsoon.night](examples/monsoon.night) and [its report](examples/monsoon.report).
+
+## Reading the report
+
+Throughout, `old` is the old queue and `new` is the new tracker.
+
+**Frames waiting before and after each change** has a row for each revision, trim and extension. `0 -> 4`
+means that none of the shot's frames was waiting for a worker just before it, and four were just after.
+
+**Shots** gives each shot's current revision and range, the renders that each side wasted on it, and
+what each side says of it. A frame is **lacking** if it has no picture from the current revision.
+
+| It says | Meaning |
+|-|-|
+| `finished` | That side calls the shot finished, and no frame is lacking. |
+| `finished, 4 from the WRONG VERSION` | It calls the shot finished, but four pictures are from an older revision. |
+| `unfinished, 4 lacking` | It doesn't call the shot finished, and four frames are lacking. |
+| `unfinished, 1 lacking (bad: 1013)` | The same, and the new tracker has found that frame 1013 is bad. |
+| `unfinished, though none is lacking` | Every picture is right, but the old queue started again after an extension. |
+| `held, 4 lacking` | The new tracker has [set the shot aside](#holds), and four frames are lacking. |
+
+**Renders** counts every render that was `made`, as either `kept` or `wasted`. A render is kept if, when
+the report is taken, it's the stored picture of a frame in the shot's range, from the current revision.
+Batches that are still running aren't counted at all. Each wasted render has one of these causes.
+
+| Cause | Meaning |
+|-|-|
+| `revised after it arrived` | The picture was right until its shot was revised. |
+| `revised before it arrived` | It was a late result. That's the cause even if its frame was trimmed off too. |
+| `overwritten by a late result` | The picture was right, and an older one replaced it. |
+| `trimmed off` | Its frame was cut from the range, before or after it arrived. |
+| `already rendered` | Its frame already had a picture from the current revision. |
+| `in a failed batch` | A batch stops at its first bad frame and delivers nothing. The frames up to and including that one are wasted. |
+| `lost with a worker` | Its worker left during the batch. The whole frames that it got through are wasted. |
+
+A failed or lost batch is wasted as that, even if its shot was revised or trimmed while it ran.
+
+**The last two lines** name the shots that only one side calls finished. They go by what each side says,
+so `fort` isn't named above, though the old queue is wrong about it.
+
+## Writing a night
+
+Each line is a time since the night began, as `H:MM` or `H:MM:SS`, and then an event.
+
+| Line | Meaning |
+|-|-|
+| `0:00 join kaveri 180` | A worker joins, and takes 180 seconds for a frame. |
+| `0:00 submit fort 1001-1048` | A new shot is submitted, as revision 1. A range includes both ends. |
+| `0:30 revise fort bad 1013 1020` | The shot gets its next revision. Frames after an optional `bad`, here or in `submit`, crash the renderer in that revision. Neither side is told which they are. |
+| `1:00 trim fort 1001-1040` | The range shrinks. |
+| `2:00 extend fort 991-1060` | The range grows. |
+| `2:00 release fort` | Any [hold](#holds) on the shot ends, and none begins until its next revision. |
+| `2:00 rush fort` | The shot [goes first](#rushes), until another is rushed. |
+| `3:00 leave kaveri` | A worker leaves, and its batch is lost. |
+| `8:00 end` | The report is taken now. Without this, each side runs until its workers are idle. |
+
+Times can't go backward. Names are single words, numbers fit in 32 bits, and `#` starts a comment, which
+stops at its line's end. A line ends at a line feed, a carriage return, or a carriage return followed by
+a line feed, and a file may mix the three.
+
+A shot's range has at most 200,000 frames, counting both ends. A `submit` or an `extend` to a longer
+one is a mistake, which is reported with its line number before any of the night is played.
+
+A `bad` frame outside the shot's range is accepted, and crashes only if an extension brings it in during
+that revision. So a slip such as `submit fort 1001-1048 bad 13`, for `1013`, gets no warning, and nothing
+crashes.
+
+Outside a comment, a zero-width space (U+200B), a word joiner (U+2060), a soft hyphen (U+00AD) or a
+byte order mark (U+FEFF) is a mistake, and its line is refused as not printable. One byte order mark at
+the very start of the night is accepted. So are the joiners U+200C and U+200D, which Hindi and Malayalam
+names need. Names are otherwise compared exactly, so two that only look alike are different names.
+
+## Options and exit codes
+
+The program reads the night from the file that you name, or else from standard input.
+
+```sh
+tmp/wrongframes --batch-size 4 --batches < examples/monsoon.night
+```
+
+| Option | Meaning |
+|-|-|
+| `--batch-size N` | A worker takes at most N frames at once. It's 8 unless you set it. |
+| `--batches` | Every batch that ended is listed before the report, with its times, worker, outcome and frames. |
+| `--hold-after N` | The new tracker [sets a shot aside](#holds) if it keeps crashing. |
 
 | Exit code | Meaning |
 |-|-|
@@ -22,37 +158,6 @@ The first run prints [this report](examples/monsoon.report). `--batch-size` is 8
 | 3 | Output was lost. |
 | 101 | The program panicked, with a message and no report. Either the Go code's process died or couldn't be used, as under a file size limit of 100 KB, or [a check](#whats-checked-as-it-runs) found a bug in the program. |
 | 102 | Memory ran out. If it's the Go code's process that runs out, the code is 101. |
-
-## A night
-
-Each line is a time since the night began, as `H:MM` or `H:MM:SS`, and an event. Times can't go
-backward. Names are single words, numbers fit in 32 bits, and `#` starts a comment, which stops at
-its line's end. A line ends at a line feed, a carriage return, or a carriage return followed by a line
-feed, and a file may mix the three.
-
-Outside a comment, a zero-width space (U+200B), a word joiner (U+2060), a soft hyphen (U+00AD) or a
-byte order mark (U+FEFF) is a mistake, and its line is refused as not printable. One byte order mark at
-the very start of the night is accepted. So are the joiners U+200C and U+200D, which Hindi and Malayalam
-names need. Names are otherwise compared exactly, so two that only look alike are different names.
-
-A shot's range has at most 200,000 frames, counting both ends. A `submit` or an `extend` to a longer
-one is a mistake, which is reported with its line number before any of the night is played.
-
-A `bad` frame outside the shot's range is accepted, and crashes only if an extension brings it in during
-that revision. So a slip such as `submit fort 1001-1048 bad 13`, for `1013`, gets no warning, and nothing
-crashes.
-
-| Line | Meaning |
-|-|-|
-| `0:00 join kaveri 180` | A worker joins, and takes 180 seconds for a frame. |
-| `0:00 submit fort 1001-1048` | Revision 1 of a new shot. A range includes both ends. |
-| `0:30 revise fort bad 1013 1020` | Its next revision. Frames after an optional `bad`, here or in `submit`, crash the renderer in that revision. Neither side is told which they are. |
-| `1:00 trim fort 1001-1040` | The range shrinks. |
-| `2:00 extend fort 991-1060` | The range grows. |
-| `2:00 release fort` | Any [hold](#holds) on the shot ends, and none begins until its next revision. |
-| `2:00 rush fort` | The shot [goes first](#rushes), until another is rushed. |
-| `3:00 leave kaveri` | A worker leaves, and its batch is lost. |
-| `8:00 end` | The report is taken now. Without this, each side runs until its workers are idle. |
 
 ## The two sides
 
@@ -65,24 +170,13 @@ crashes.
 | An extension | Queues the whole shot | Queues the added frames |
 | A failed batch | Is tried three times whole, then dropped | Is halved until each bad frame is alone |
 
-## Time and memory
+The new tracker starts every shot's preview first. Next come the **retries**, which are the frames of
+failed and lost batches, and then the rest. Within each of those, it takes shots in the order of first
+submission. Holds and rushes change that order, as described below.
 
-A night of 500 workers, 2,000 shots and 480,000 frames takes a few seconds. Time grows with the number
-of batches and events, and besides that:
-- Each submission, revision, trim or extension takes time by its shot's length, however few frames it
-  changes. A thousand one-frame trims of a shot of 200,000 frames took 18 seconds, with no worker.
-- So can the end of a batch whose frames were trimmed off and put back while it ran.
-
-Memory grows with the number of frames, events and batches, and nothing limits the night's total. Every
-batch that ends is kept until the report, so a small `--batch-size` needs more, and so do retries and
-rendering a shot again. `--batches` needs more still, since the whole list is built before it's printed.
-
-| Frames, each rendered once | Options | Memory |
-|-|-|-|
-| A million | None | 200 MB |
-| A million | `--batch-size 1` | 440 MB |
-| A million | `--batch-size 1 --batches` | 1 GB |
-| Ten million, which took 35 seconds | None | 2 GB |
+A preview is a shot's first frame, its last and those at each quarter. A revision is previewed again,
+and so are an extension's added frames. If a trim cuts off a preview frame that's still waiting, the
+preview is chosen again from the frames that are waiting for their first try.
 
 ## Holds
 
@@ -125,6 +219,25 @@ A rush doesn't end a [hold](#holds) or prevent one. A held shot starts nothing e
 since all of its retries go ahead of their batches. So may one that you've released.
 
 The old queue ignores a rush, and a rush has no row in the table of changes.
+
+## Time and memory
+
+A night of 500 workers, 2,000 shots and 480,000 frames takes a few seconds. Time grows with the number
+of batches and events, and besides that:
+- Each submission, revision, trim or extension takes time by its shot's length, however few frames it
+  changes. A thousand one-frame trims of a shot of 200,000 frames took 18 seconds, with no worker.
+- So can the end of a batch whose frames were trimmed off and put back while it ran.
+
+Memory grows with the number of frames, events and batches, and nothing limits the night's total. Every
+batch that ends is kept until the report, so a small `--batch-size` needs more, and so do retries and
+rendering a shot again. `--batches` needs more still, since the whole list is built before it's printed.
+
+| Frames, each rendered once | Options | Memory |
+|-|-|-|
+| A million | None | 200 MB |
+| A million | `--batch-size 1` | 440 MB |
+| A million | `--batch-size 1 --batches` | 1 GB |
+| Ten million, which took 35 seconds | None | 2 GB |
 
 ## What's proved
 

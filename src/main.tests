@@ -3,6 +3,7 @@
 import server/scenarios { CommandResult, run_command }
 import ./command/expected { Renders, Report, printed }
 
+const readme: Str = embed "../README.md"
 const tuesday_night: Str = embed "../examples/tuesday.night"
 pub const monsoon_night: Str = embed "../examples/monsoon.night"
 const monsoon_report: Str = embed "../examples/monsoon.report"
@@ -16,6 +17,11 @@ pub fn play(args: Str, night: Str = "") -> CommandResult {
   })
 
   ended
+}
+
+test "README.md shows its first night and that night's report as they are" with scenarios {
+  expect readme.contains("```\n{tuesday_night}```")
+  expect readme.contains("```\n{play("tuesday.night").stdout}```")
 }
 
 test "the monsoon night gives the report beside it" with scenarios {
