@@ -65,6 +65,7 @@ The old queue let the late pictures overwrite the right ones, and still calls th
 tracker kept the right ones.
 
 For a fuller night, see [monsoon.night](examples/monsoon.night) and [its report](examples/monsoon.report).
+The new tracker's main rules are [proved](#whats-proved-and-whats-only-tested), and the rest is tested.
 
 ## Reading the report
 
@@ -239,67 +240,115 @@ rendering a shot again. `--batches` needs more still, since the whole list is bu
 | A million | `--batch-size 1 --batches` | 1 GB |
 | Ten million, which took 35 seconds | None | 2 GB |
 
-## What's proved
+## What's proved, and what's only tested
+
+What's proved holds for every input. What's only tested has been tried on examples and on generated
+nights, which check both sides against what the workers delivered, both once the workers are idle and
+at an `end` while batches are running.
 
 The proofs are about single steps, such as one change to a shot or one batch's end. None shows that a
-night comes to an end, or that the program never panics. The Go code, most of reading a night, passing
-its events to each side, and printing the report are [only tested](#whats-only-tested).
+night comes to an end, or that the program never panics. Apart from reading a night and counting
+renders, they're all about the new tracker, which is src/tracker.stet and the modules that it uses.
 
-Reading a night (src/night.stet):
+### Reading a night
+Proved:
 - No `submit`, `trim` or `extend` with a range of more than 200,000 frames is accepted.
 - No event is accepted whose worker's or shot's name has a zero-width space, a word joiner, a soft
   hyphen or a byte order mark.
 
-Revisions and results, in the new tracker (src/tracker.stet and the modules that it uses):
+The rest of reading a night is only tested, including these:
+- A range within the limit is accepted, any mix of line ends gives the same events, and a mistake is
+  reported with its line number.
+- Those four invisible characters are refused anywhere else outside a comment. The joiners and an
+  opening byte order mark are accepted.
+- A `bad` frame outside the range is accepted, and crashes only once that revision is extended to it.
+
+### Revisions and waiting frames
+Proved:
 - A shot is called finished exactly when every frame in its current range comes from its current
   revision.
 - A late result never replaces a newer one.
 - A batch starts with its shot's current revision. Its pictures count only for the revision that it
   comes back with.
 - A change or a result affects only its own shot.
-
-Waiting frames:
 - Extending a shot queues exactly the added frames, and revising it queues all of its frames.
 - No frame waits twice. None waits if it's outside the range, rendered from the current revision or
   named as bad.
 - No frame is forgotten. Each is waiting, rendered or named as bad, except from when a worker is given
   it until that batch's end is reported.
-- No worker is left idle while a frame is waiting, unless that frame's shot is held.
 
-Failed and lost batches:
+Only tested:
+- Each event and result is passed on in order, to each side and to the count of renders, and each side's
+  answers reach the report.
+
+### Failed and lost batches
+Proved:
 - A frame is named as bad when it fails alone, in the current revision and range, and never otherwise.
-- Any other failed or lost batch of the current revision has its frames queued again, if they're still
-  needed. These are its retries.
+- Any other failed or lost batch of the current revision has its frames queued again as retries, if
+  they're still needed.
 - A failed batch's retries are at most half its size, rounded up. Retries are never joined together.
 
-What starts first:
+Only tested:
+- The steps add up. Given time and a worker, each bad frame ends up alone and is named, and every good
+  one is rendered, unless its shot is held. Once that's released, the same goes for it.
+
+### Previews and the order of batches
+Proved:
 - A new or revised shot's preview is its first frame, its last and those at each quarter. The same
   points of an extension's added frames are previewed. If a trim cuts off a waiting preview frame, the
   preview is chosen again from the frames that haven't been tried.
 - Each shot starts its waiting preview first, then its retries, and then the rest.
-- While the rushed shot has a frame waiting and isn't held, no other shot starts anything.
-- While a shot that isn't held has a preview waiting, only previews and the rushed shot's batches start.
-- Holds and rushes aside, a shot's retries also go ahead of other shots' ordinary batches. That part is
-  only tested.
+- While a shot that isn't held is left with a preview waiting, only previews and the rushed shot's
+  batches start.
+- No worker is left idle while a frame is waiting, unless that frame's shot is held.
 
-Holds:
+Only tested:
+- One shot's retries go ahead of another's remaining frames, and shots with the same kind of batch go in
+  the order of submission. Batches that start at one moment are handed out in order of urgency too. On
+  generated nights with rushes and holds, the order is compared with a plain model.
+- Batches are filled to `--batch-size` and no further.
+
+### Holding a shot
+Proved:
 - Strikes and releases change as [Holds](#holds) says, and in no other way. A release changes nothing
   else about its shot.
 - A shot is held exactly while it has N or more strikes and isn't released.
 - A held shot starts nothing, even if it's rushed, and its waiting frames keep their places.
 - A held shot has at least N different frames in its range that crash in its current revision. This
-  assumes that the Go pool fails a batch only if one of its frames crashes.
+  assumes that the Go code fails a batch only if one of its frames crashes.
 
-Rushes:
+Only tested:
+- The rows of `Holds` have the right times, order, endings and strikes. On generated nights they're
+  compared with a plain model of the rules.
+- `--hold-after` reaches the new tracker, and the old queue ignores a release.
+
+### Rushing a shot
+Proved:
+- While the rushed shot is left with a frame waiting and isn't held, no other shot starts anything.
 - A rush changes nothing in the tracker but which shot is rushed, so it queues no frame and loses none.
 - One shot is rushed at a time, until the next rush. No shot loses its place in the order of submission.
 
-Counting renders, on either side (src/ledger.stet and src/replay.stet), going by the changes, ended
-batches and stored pictures that the count is told of:
+Only tested:
+- Running batches go on through a rush, and the old queue ignores it.
+
+### Counting renders, and the report
+Proved for either side, going by the changes, ended batches and stored pictures that the count is told of:
 - Every render is counted once, for its own shot, as kept or as wasted. A wasted render stays wasted.
 - A frame counts as kept only if it's in the range, and its last stored picture is from the current
   revision.
 - Each wasted render is put down to its cause.
+
+Printing the report is only tested, including its totals and which shots it calls `held`.
+
+### The old queue and the workers
+All of the Go code is only tested, including that each batch's end is reported once, with its own
+revision. The workers are compared with a plain list as they join and leave, which checks that one's
+leaving changes neither when another's batch ends nor which idle worker is next.
+
+### Speed
+Speed is only tested, by scripts that allow each night a minute. They try 200,000 frames spread over
+many shots or workers, 200,000 strikes, 50,000 held shots and 50,000 rushes. They also have 100,000 or
+200,000 workers leave, busy or idle, last first or in a drawn order.
 
 ## What's checked as it runs
 
@@ -309,33 +358,9 @@ extension goes the wrong way, if a rendered batch is from a revision that's stil
 scheduler discards a current picture that its shot lacks. A night with such an event is refused as
 it's read.
 
-## What's only tested
+## Working on it
 
-- All of the Go code, including that the pool reports each batch's end once, with its own revision.
-  The pool is compared with a plain list of workers as they join and leave, which checks that one's
-  leaving changes neither when another's batch ends nor which idle worker is next.
-- That a night takes seconds when 100,000 or 200,000 workers leave, busy or idle, last first or in a
-  drawn order.
-- The rest of reading a night, including that a range within the limit is accepted, that any mix of
-  line ends gives the same events, and that a mistake is reported with its line number.
-- That those four invisible characters are refused anywhere else outside a comment, and that the
-  joiners and an opening byte order mark are accepted.
-- That a `bad` frame outside the range is accepted, and crashes only once that revision is extended to it.
-- Printing the report, including its totals and which shots it calls `held`.
-- The rows of `Holds`: their times, their order, what ended each and how its strikes are listed. On
-  generated nights they're compared with a plain model of the rules.
-- That `--hold-after` reaches the tracker, that the old queue ignores a release, and that 200,000
-  strikes or 50,000 held shots take seconds.
-- That the old queue ignores a rush, that running batches go on through one, and that 50,000 rushes
-  take seconds.
-- That the replay passes each event and result to the scheduler and the ledger, in order, and passes
-  on the scheduler's answers.
-- That the steps add up: given time and a worker, each bad frame ends up alone and is named, and every
-  good one is rendered, unless its shot is held. Once that's released, the same goes for it.
-- That one shot's retries go ahead of another's ordinary batches, and that shots with the same kind
-  of batch go in the order of submission. On generated nights with rushes and holds, the order is
-  compared with a plain model.
-- That batches are filled to `--batch-size` and no further.
-
-Generated nights check both sides against what the workers delivered, both once the workers are idle
-and at an `end` while batches are running.
+`stet prove` proves the claims, and `stet test --scripts` runs the tests. A module's tests are beside it
+in src/. Those in src/command/ run the whole command, those in src/generated/ play generated nights, and
+the scripts in test/ run the built program. [NOTES.md](NOTES.md) has the rules that must always hold, and
+the finer ones that this page leaves out.
