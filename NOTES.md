@@ -40,13 +40,12 @@ Of both sides:
 ### The new tracker
 - The rest of a shot doesn't wait for its preview to arrive. A trim after the whole preview has started
   makes no other.
-- A frame that has failed alone isn't tried again until the next revision, unless it's trimmed off and
-  put back.
-- Frames that are trimmed off and put back are queued again, even if they were rendered or are still
-  running. A second worker may then start a running one, but it stops waiting if its first batch
-  delivers it. If it's running in two batches, the first of them to fail or be lost queues it again.
-- A strike is the whole batch that failed, including frames after the crash, and any that were trimmed
-  off and put back while it ran. Putting frames back doesn't restore a strike that a trim removed.
+- A frame that has failed alone isn't tried again until the next revision, except by the rule below.
+- Frames that are trimmed off and put back are queued again, even if they were rendered, named as bad or
+  are still running. A second worker may then start a running one, but it stops waiting if its first
+  batch delivers it. If it's running in two batches, the first of them to fail or be lost queues it
+  again. It's part of any strike that its batch makes, but a strike that the trim removed isn't restored.
+- A strike is the whole batch that failed, including frames after the crash.
 - When a hold ends, the shot has its old place in the order, or goes first if it's the rushed one. If a
   trim ended it, the shot can be held again in the same revision, and gets another row.
 - Rushing a held shot is accepted, and ends the earlier shot's rush.

@@ -11,8 +11,8 @@ calls finished. Nothing is really rendered.
 - A **worker** is a machine that renders. It takes a **batch**, which is a few frames of one shot, and
   delivers them together at the end. A result is **late** if its shot was revised while it ran.
 - A **render** is one worker's work on one frame. A **bad** frame crashes the renderer, so its batch fails.
-- A **preview** is five frames spread evenly across a shot, which the new tracker starts first so that
-  trouble shows early. They're real renders, and count toward finishing the shot.
+- A **preview** is up to five frames spread evenly across a shot, which the new tracker starts first so
+  that trouble shows early. They're real renders, and count toward finishing the shot.
 
 ## A first night
 
