@@ -3,6 +3,10 @@ set -eu
 # With holding on, a night's time still goes by its batches. Each of these takes a few seconds, or many
 # minutes if each batch or release costs a search through the strikes or the holds.
 
+# The speed scripts take turns. Each run needs two cores, and is several times slower without them.
+exec 9< "$PROGRAM"
+flock 9
+
 # The longest shot crashes on every frame, and is held by its very last strike.
 awk 'BEGIN {
   printf "0:00 join a 1\n0:00 submit s 1-200000 bad"

@@ -3,6 +3,10 @@ set -eu
 # A night's time goes by its batches and events, in whatever order its workers leave. Each of these
 # takes a few seconds, or minutes if each departure costs a search through the workers.
 
+# The speed scripts take turns. Each run needs two cores, and is several times slower without them.
+exec 9< "$PROGRAM"
+flock 9
+
 # 100,000 workers leave in the opposite order to their joining, while they're all busy or all idle.
 for busy in 100000 0; do
   awk -v busy="$busy" 'BEGIN {

@@ -3,6 +3,10 @@ set -eu
 # A night's time goes by its batches, however they're spread over shots and workers. Each of these has
 # 200,000 frames and takes a few seconds, or many minutes if each batch costs a search.
 
+# The speed scripts take turns. Each run needs two cores, and is several times slower without them.
+exec 9< "$PROGRAM"
+flock 9
+
 code=0
 
 # Takes what it's trying, and then any of workers=N, shots=N and bad_per_shot=N.

@@ -3,6 +3,10 @@ set -eu
 # With rushes, a night's time still goes by its batches and events. This takes a few seconds, or many
 # minutes if each rush or batch costs a search through the shots.
 
+# The speed scripts take turns. Each run needs two cores, and is several times slower without them.
+exec 9< "$PROGRAM"
+flock 9
+
 # The longest shot is rushed from behind 100,000 others. Then the last half of those are rushed in
 # turn, and the night ends as the last of them is finished.
 awk 'BEGIN {
