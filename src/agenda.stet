@@ -1,6 +1,5 @@
 // Which shots have each kind of batch next, so that finding work takes no search through them all.
 // A shot is known here by its position in the order of submission.
-import arrays
 import bitset { BitSet }
 import ./backlog { Kind }
 
@@ -15,7 +14,7 @@ pub spec fn Agenda.lists(self, position: Int, kind: Kind) -> Bool {
 pub fn Agenda.new() -> Agenda {
   claim every position: Int, kind: Kind { not result.lists(position, kind) }
 
-  Agenda { by_kind: arrays.filled_by(_ => BitSet()) }
+  Agenda { by_kind: [BitSet(); kind_count] }
 }
 
 pub fn Agenda.set(edit self, position: Size, next: Kind?) {
